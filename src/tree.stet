@@ -1,0 +1,55 @@
+// The goals, arranged by the beginnings that their lists of assumptions share.
+
+pub type ContextId = index of Tree.contexts
+pub type GoalId = index of Tree.goals
+
+// An assumption or a goal in the checker's language. A control character could end the request's
+// line early, and the checker would take the rest for another request.
+pub type Statement = Text where it.size > 0 and it.bytes.all(byte => byte >= ' ' or byte == '\t')
+
+pub data Assumption { statement: Statement, line: Int }
+pub data Goal { name: Text, statement: Statement, context: ContextId }
+
+// A list of assumptions. The root is the empty list, which a checker holds as soon as it has
+// started. Every other context adds one assumption to its parent.
+pub data Context {
+  assumption: Assumption?,
+  path: List<ContextId>,  // the contexts from the root down to this one
+  beneath: List<GoalId>,  // the goals that are here or deeper
+}
+
+pub type Tree {
+  pub readonly contexts: List<Context>,
+  pub readonly goals: List<Goal>,
+  children: Map<(ContextId, Text), ContextId>,
+}
+
+pub const root = ContextId(0)
+
+pub fn Tree.new() -> Tree {
+  top = Context { assumption: none, path: [root], beneath: [] }
+  Tree { contexts: [top], goals: [], children: Map() }
+}
+
+// Returns the context that adds `assumption` to `parent`, which is new unless the same statement
+// was already assumed there.
+pub fn Tree.assume(edit self, parent: ContextId, assumption: Assumption) -> ContextId {
+  key: (ContextId, Text) = (parent, assumption.statement)
+  if @children.get(key) is some(known) { return known }
+
+  child = ContextId(@contexts.size)
+  @contexts.push(Context { assumption, path: @contexts[parent].path + [child], beneath: [] })
+  @children[key] = child
+  child
+}
+
+pub fn Tree.add_goal(edit self, goal: Goal) {
+  id = GoalId(@goals.size)
+  for context in copy @contexts[goal.context].path { @contexts[context].beneath.push(id) }
+  @goals.push(goal)
+}
+
+pub fn Tree.path(self, context: ContextId) -> [ContextId] { @contexts[context].path }
+
+// What a checker has to hold, from the bottom of its stack to the top, to try `goal`.
+pub fn Tree.needs(self, goal: GoalId) -> [ContextId] { @path(@goals[goal].context) }
