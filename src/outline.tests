@@ -1,0 +1,69 @@
+// Each goal as "name: assumption, assumption |- statement".
+fn sequents(text: Str) -> List<Text> {
+  parsed = parse(text)
+  parsed.goals.map(goal => {
+    assumed = parsed.path(goal.context).filter_map(context => parsed.contexts[context].assumption)
+    "{goal.name}: {assumed.map(one => "{one.statement}").join(", ")} |- {goal.statement}"
+  })
+}
+
+test "a goal has the assumptions that it's indented beneath" {
+  text = """
+    # a comment
+    assume a
+      assume b
+          goal deep: x: y # z
+
+        # a comment may have any indent
+      goal shallow: x
+      assume unused
+      goal level: x
+    goal bare:   x
+    """
+  expect sequents(text)
+    == ["deep: a, b |- x: y # z", "shallow: a |- x", "level: a |- x", "bare:  |- x"]
+}
+
+expect sequents("").is_empty()
+expect sequents("assume α\r\n goal é: β\r\n") == ["é: α |- β"]
+expect parse("assume a\n goal g: x\nassume a\n   goal h: y").contexts.size == 2
+
+expect parse("\nprove x") fails InvalidLine { line: 2, mistake: :unknown_keyword }
+expect parse("assume a\n \tgoal g: x") fails InvalidLine { line: 2, mistake: :tab_in_indent }
+expect parse(" goal g: x") fails InvalidLine { line: 1, mistake: :stray_indent }
+expect parse("goal g: x\n  goal h: y") fails InvalidLine { line: 2, mistake: :stray_indent }
+
+expect parse("assume a\n  assume b\n goal g: x") fails InvalidLine {
+  line: 3,
+  mistake: :stray_indent,
+}
+
+expect parse(each("goal x", "goal : x", "goal a b: x")) fails InvalidLine {
+  line: 1,
+  mistake: :bad_name,
+}
+
+expect parse("goal g: x\ngoal g: y") fails InvalidLine { line: 2, mistake: :repeated_name }
+
+expect parse(each("assume", "goal g: ", "assume a\r9 retract")) fails InvalidLine {
+  line: 1,
+  mistake: :bad_statement,
+}
+
+type Letter = a | b | c
+
+test "lists of assumptions read back as they were written" (lists: List<List<Letter>>) {
+  var text = "", expected = List<Text>()
+  for number, letters in lists {
+    for depth, letter in letters { text.add("{" ".repeat(depth)}assume {letter.name}\n") }
+    text.add("{" ".repeat(letters.size)}goal g{number}: x\n")
+    expected.push("g{number}: {letters.map(letter => letter.name).join(", ")} |- x")
+  }
+
+  expect sequents(text) == expected
+}
+
+test "any line is read or refused" (indent: u8, rest: Text) {
+  start = each("", "assume ", "goal ", "goal g:")
+  _ = parse("assume a\n{" ".repeat(indent % 3)}{start}{rest}") catch e { expect e.line >= 2 }
+}
