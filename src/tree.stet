@@ -23,6 +23,18 @@ pub type Tree {
   pub readonly goals: List<Goal>,
   children: Map<(ContextId, Text), ContextId>,
 }
+  claim every goal in @goals { Int(goal.context) < @contexts.size }
+  claim every context in @contexts {
+    every step in context.path { Int(step) < @contexts.size }
+  }
+
+  // `beneath` has all the goals whose paths go through a context, and no others.
+  claim every context: ContextId, goal: GoalId {
+    if Int(context) < @contexts.size {
+      @contexts[context].beneath.has(goal)
+        == (Int(goal) < @goals.size and @contexts[@goals[goal].context].path.has(context))
+    }
+  }
 
 pub const root = ContextId(0)
 
@@ -45,7 +57,21 @@ pub fn Tree.assume(edit self, parent: ContextId, assumption: Assumption) -> Cont
 
 pub fn Tree.add_goal(edit self, goal: Goal) {
   id = GoalId(@goals.size)
-  for context in copy @contexts[goal.context].path { @contexts[context].beneath.push(id) }
+  path = copy @contexts[goal.context].path
+  for done, context in path {
+    invariant @contexts.size == old @contexts.size
+    invariant every at in 0..@contexts.size { @contexts[at].path == (old @contexts)[at].path }
+    invariant every other: ContextId, listed: GoalId {
+      if Int(other) < @contexts.size {
+        @contexts[other].beneath.has(listed)
+          == ((old self).contexts[other].beneath.has(listed)
+            or (listed == id and path[..done].has(other)))
+      }
+    }
+
+    @contexts[context].beneath.push(id)
+  }
+
   @goals.push(goal)
 }
 

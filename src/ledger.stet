@@ -1,0 +1,71 @@
+// What has become of each goal.
+import ./tree { ContextId, GoalId, Tree }
+
+// How a checker was lost. `:ended` says how its process ended, and `:off_protocol` has its line.
+pub type Fault = timed_out | ended(Text) | off_protocol(Text)
+
+// Why a context can't be loaded.
+pub type Obstacle = rejected(Text) | fault(Fault)
+
+// All but the first two are reported as unknown. The texts are the checker's notes.
+pub type Outcome =
+  | proved(Text)
+  | refuted(Text)
+  | gave_up(Text)
+  | fault(Fault)
+  | blocked(ContextId, Obstacle)
+  | interrupted
+
+pub type State = waiting | running | settled(Outcome)
+
+pub type Ledger { pub readonly states: List<State> }
+
+pub fn Ledger.new(goals: Tree) -> Ledger {
+  Ledger { states: List.filled(goals.goals.size, State.waiting) }
+}
+
+pub fn Ledger.state(self, goal: GoalId) -> read State { @states[Int(goal)] }
+
+pub fn Ledger.begin(edit self, goal: GoalId) {
+  require @state(goal) is :waiting
+
+  @states[Int(goal)] = :running
+}
+
+pub fn Ledger.put_back(edit self, goal: GoalId) {
+  require @state(goal) is :running
+
+  @states[Int(goal)] = :waiting
+}
+
+pub fn Ledger.settle(edit self, goal: GoalId, take outcome: Outcome) {
+  require @state(goal) is :running
+
+  @states[Int(goal)] = :settled(outcome)
+}
+
+// Gives up on the goals that are waiting beneath `context`.
+pub fn Ledger.block(edit self, context: ContextId, obstacle: Obstacle, goals: Tree) {
+  require @states.size == goals.goals.size
+  claim @states.size == old @states.size
+  claim every goal: GoalId {
+    if Int(goal) < @states.size {
+      if goals.needs(goal).has(context) and (old self).state(goal) is :waiting {
+        @state(goal) == :settled(:blocked(context, obstacle))
+      } else {
+        @state(goal) == (old self).state(goal)
+      }
+    }
+  }
+
+  for goal in goals.contexts[context].beneath {
+    if @state(goal) is :waiting { @states[Int(goal)] = :settled(:blocked(context, obstacle)) }
+  }
+}
+
+// Gives up on every goal that has no outcome yet.
+pub fn Ledger.interrupt(edit self) {
+  for edit state in @states {
+    if state is not :settled(_) { state = :settled(:interrupted) }
+  }
+}
