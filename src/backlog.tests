@@ -1,0 +1,48 @@
+import ./outline
+import ./tree { root }
+
+const sample = """
+  assume a
+    assume b
+      goal g0: x
+      goal g1: x
+    assume c
+      assume d
+        goal g2: x
+    goal g3: x
+    assume unused
+  assume e
+    goal g4: x
+  """
+
+test "a context's own goals come before deeper ones" {
+  goals = outline.parse(sample)
+  var backlog = Backlog.new(goals), order = List<Int>()
+  while backlog.at(root).goal_count > 0 {
+    goal = backlog.first_goal(root)
+    order.push(Int(goal))
+    backlog.remove(goal, goals)
+  }
+
+  expect order == [3, 0, 1, 2, 4]
+}
+
+type GoalNumber = Int where 0 <= it <= 4
+
+test "the index agrees with a search of the whole tree" (changes: List<(GoalNumber, Bool)>) {
+  goals = outline.parse(sample)
+  var backlog = Backlog.new(goals), is_waiting = [true; 5]
+  for (number, waits) in changes {
+    if waits { backlog.add(GoalId(number), goals) } else { backlog.remove(GoalId(number), goals) }
+    is_waiting[number] = waits
+  }
+
+  open = goals.contexts.filter(context => context.beneath.any(goal => is_waiting[Int(goal)]))
+  for id: ContextId, context in goals.contexts {
+    below = open.filter(other => other.path.has(id) and other.path != context.path)
+    children = below.filter(other => other.path.size == context.path.size + 1)
+    expect backlog.at(id).goal_count == context.beneath.count(goal => is_waiting[Int(goal)])
+    expect backlog.at(id).open_descendants == below.size
+    expect backlog.at(id).open_children.keys() == children.filter_map(child => child.path.last())
+  }
+}
