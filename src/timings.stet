@@ -1,0 +1,68 @@
+// Predicts how long a request will take, from those that this run has timed so far.
+import ./protocol { Request }
+import ./tree { ContextId, Tree, root }
+
+// Until something has been timed, assumptions are taken to be slow and goals to be small.
+const guessed_start = 100ms
+const guessed_load = 1s
+const guessed_goal = 100ms
+const guessed_retract = 1ms
+
+type Mean { total: Duration = 0s, count: Size = 0 }
+
+fn Mean.add(edit self, took: Duration) {
+  @total += took
+  @count += 1
+}
+
+fn Mean.value(self) -> Duration? {
+  if @count > 0 { @total / @count } else { none }
+}
+
+type Samples {
+  own_loads: Mean = Mean {},
+  loads_beneath: Mean = Mean {},
+  goals_beneath: Mean = Mean {},
+}
+
+pub type Timings { samples: SideTable<ContextId, Samples>, retracts: Mean = Mean {} }
+
+pub fn Timings.new(goals: Tree) -> Timings {
+  Timings { samples: SideTable.filled(goals.contexts, Samples {}) }
+}
+
+pub fn Timings.record(edit self, request: Request, took: Duration, goals: Tree) {
+  match request {
+    :retract => @retracts.add(took)
+    :attempt(goal) => for context in goals.needs(goal) { @samples[context].goals_beneath.add(took) }
+    :load(loaded) => {
+      @samples[loaded].own_loads.add(took)
+      for context in goals.path(loaded) {
+        if context != loaded { @samples[context].loads_beneath.add(took) }
+      }
+    }
+  }
+}
+
+pub fn Timings.predict(self, request: Request, goals: Tree) -> Duration {
+  match request {
+    :retract => @retracts.value() else guessed_retract
+    :attempt(goal) => @typical_goal(goals.goals[goal].context)
+    :load(context) => {
+      unmeasured = if context == root { guessed_start } else { @typical_load(root) }
+      @samples[context].own_loads.value() else unmeasured
+    }
+  }
+}
+
+pub fn Timings.typical_goal(self, beneath: ContextId) -> Duration {
+  @samples[beneath].goals_beneath.value()
+    else @samples[root].goals_beneath.value()
+    else guessed_goal
+}
+
+pub fn Timings.typical_load(self, beneath: ContextId) -> Duration {
+  @samples[beneath].loads_beneath.value()
+    else @samples[root].loads_beneath.value()
+    else guessed_load
+}
