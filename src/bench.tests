@@ -1,0 +1,112 @@
+// Runs a dispatcher against make-believe checkers, in make-believe time. They see only the lines
+// that are sent to them, and keep stacks of their own.
+//
+// A statement is "LABEL MILLISECONDS ACT...". The first time that any checker gets it, it does the
+// first act, and so on, and the last act repeats.
+import ./dispatcher { Dispatcher, Effort, Policy, SlotId }
+import ./ledger { Outcome }
+import ./outline
+
+pub type Act = ok | rejected | proved | refuted | unknown | crash | hang | babble | stutter
+
+pub data Attempt { label: Text, stack: List<Text>, act: Act }
+
+pub data Record { outcomes: List<Outcome>, attempts: List<Attempt>, effort: Effort, took: Duration }
+
+pub const one_job = Policy {
+  jobs: 1,
+  goal_timeout: 5s,
+  load_timeout: 20s,
+  retries: 1,
+  reload_weight: 1,
+}
+
+// What a checker will print at `due`, and whether it then exits.
+type Output { due: Duration, lines: List<Text>, exits: Bool = false }
+type FakeChecker { stack: List<Text> = [], number: Text = "", output: Output? = none }
+
+type Bench {
+  now: Duration = 0s,
+  checkers: Map<SlotId, FakeChecker> = Map(),
+  times_seen: Map<Text, Int> = Map(),
+  attempts: List<Attempt> = [],
+  hello: Text,
+  retract: Text,
+}
+
+// `hello` and `retract` are the statements that those two requests act out.
+pub fn run(
+  text: Str,
+  policy: Policy,
+  hello: Str = "hello 1 ok",
+  retract: Str = "retract 1 ok",
+) -> Record {
+  var state = Dispatcher.new(outline.parse(text), policy), bench = Bench { hello, retract }
+  loop {
+    for order in state.plan(bench.now) {
+      match order {
+        :start(slot) => { expect bench.checkers.put(slot, FakeChecker {}) is none }
+        :send(slot, line) => bench.receive(slot, line)
+        :kill(slot) => bench.kill(slot)
+      }
+    }
+
+    expect bench.checkers.size <= policy.jobs
+    if state.is_finished() { break }
+    bench.advance(edit state)
+    expect bench.now < 1h
+  }
+
+  outcomes = state.ledger.states.map(goal => {
+    :settled(outcome) = goal else panic("the run finished without an outcome for every goal")
+    outcome
+  })
+
+  Record { outcomes, attempts: bench.attempts, effort: state.effort, took: bench.now }
+}
+
+fn Bench.receive(edit self, slot: SlotId, line: Str) {
+  (number, some(request)) = line.trim().cut(' ') else panic("a request has a number")
+  (command, argument) = request.cut(' ')
+  statement: Text = argument else if command == "hello" { @hello } else { @retract }
+  words = statement.words().list()
+  label = words[0]
+  due = @now + Duration.from_ms(words[1].to_int() else panic("a statement has a time"))
+  @times_seen.increment(statement)
+  act = Act.from_name(words[min(1 + @times_seen[statement], words.size - 1)])
+    else panic("no such act")
+
+  edit checker = @checkers[slot]
+  expect checker.output is none
+  if command == "assume" and act is :ok { checker.stack.push(label) }
+  if command == "retract" { expect checker.stack.pop() is not none }
+  if command == "try" { @attempts.push(Attempt { label, stack: checker.stack, act }) }
+  checker.number = number
+  checker.output = match act {
+    :crash => Output { due, lines: [], exits: true }
+    :hang => Output { due: 24h, lines: [] }
+    :babble => Output { due, lines: ["proved", "{number} proved"] }
+    :stutter => Output { due, lines: ["{number} unknown", "{number} proved"] }
+    else => Output { due, lines: ["# working", "{number} {act.name}"] }
+  }
+}
+
+// A killed checker takes a moment to die, and claims a proof as it does.
+fn Bench.kill(edit self, slot: SlotId) {
+  edit checker = @checkers[slot]
+  checker.output = Output { due: @now + 2ms, lines: ["{checker.number} proved"], exits: true }
+}
+
+fn Bench.advance(edit self, edit state: Dispatcher) {
+  first_output = @checkers.filter_map((_, checker) => checker.output?.due).min() else forever
+  @now = min(first_output, @now + state.patience(@now))
+  for slot in @checkers.keys() {
+    if @checkers[slot].output?.due != @now { continue }
+    output = @checkers[slot].output.take() else continue
+    for line in output.lines { state.hear(slot, line, @now) }
+    if output.exits {
+      _ = @checkers.swap_remove(slot)
+      state.note_end(slot, "crashed")
+    }
+  }
+}

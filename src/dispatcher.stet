@@ -1,0 +1,253 @@
+// The state of a whole run. It's told what the checkers did and when, and answers with orders. It
+// knows nothing about processes or clocks, and `now` is always the time since the run began.
+import printf
+import ./backlog { Backlog }
+import ./ledger { Fault, Ledger, Obstacle }
+import ./protocol
+import ./routing { Position, ReloadWeight, Situation }
+import ./session { Session }
+import ./timings { Timings }
+import ./tree { ContextId, GoalId, Tree, root }
+
+pub type Jobs = Int where it >= 1
+pub type TimeLimit = Duration where it > 0s
+pub type Retries = Int where it >= 0
+
+pub data Policy {
+  jobs: Jobs,
+  goal_timeout: TimeLimit,
+  load_timeout: TimeLimit,  // for each request that isn't a goal
+  retries: Retries,
+  reload_weight: ReloadWeight,
+}
+
+// A place for one checker at a time.
+pub type SlotId = index of Dispatcher.slots
+
+pub type Order = start(SlotId) | send(SlotId, Text) | kill(SlotId)
+
+// How much was asked of the checkers, and how many of them were lost.
+pub data Effort { starts: Size = 0, loads: Size = 0, retracts: Size = 0, losses: Size = 0 }
+
+type Checker { session: Session, destination: ContextId, asked_at: Duration }
+
+// A slot is dying from the kill until the process is gone. Whatever it prints then is ignored.
+type Slot = vacant | running(Checker) | dying
+
+pub type Dispatcher {
+  pub readonly goals: Tree,
+  pub readonly ledger: Ledger,
+  pub readonly effort: Effort = Effort {},
+  policy: Policy,
+  backlog: Backlog,
+  timings: Timings,
+  slots: List<Slot>,
+  orders: List<Order> = [],
+  goal_faults: Map<GoalId, Int> = Map(),
+  load_faults: Map<ContextId, Int> = Map(),  // since the context last loaded
+}
+
+// How often an idle checker reconsiders, since the others' requests become overdue as time passes.
+const rethink_interval = 20ms
+
+pub fn Dispatcher.new(take goals: Tree, policy: Policy) -> Dispatcher {
+  Dispatcher {
+    ledger: Ledger.new(goals),
+    policy,
+    backlog: Backlog.new(goals),
+    timings: Timings.new(goals),
+    slots: List.filled(min(policy.jobs, goals.goals.size), Slot.vacant),
+    goals,
+  }
+}
+
+pub fn Dispatcher.is_finished(self) -> Bool {
+  @backlog.at(root).goal_count == 0
+    and not @slots.any(
+      slot => slot is :running(checker) and checker.session.pending is some(:attempt(_))
+    )
+}
+
+// Enforces the time limits, finds work for the idle checkers, and returns what has to be done.
+pub fn Dispatcher.plan(edit self, now: Duration) -> List<Order> {
+  for index in 0..@slots.size {
+    slot = SlotId(index)
+    if @deadline(slot) is some(deadline) and now >= deadline { @kill(slot, :timed_out) }
+  }
+
+  for index in 0..@slots.size { @keep_course(SlotId(index), now) }
+  while @best_move(now) is some((slot, goal)) { @step_toward(slot, goal, now) }
+  replace(edit @orders, [])
+}
+
+// How long `plan` can wait, if no checker does anything.
+pub fn Dispatcher.patience(self, now: Duration) -> Duration {
+  var patience = forever
+  for slot: SlotId, state in @slots {
+    if @deadline(slot) is some(deadline) {
+      patience = min(patience, deadline - now)
+    } else if state is not :dying and @backlog.at(root).goal_count > 0 {
+      patience = min(patience, rethink_interval)
+    }
+  }
+
+  max(patience, 0s)
+}
+
+// Takes one whole line that a checker printed.
+pub fn Dispatcher.hear(edit self, slot: SlotId, line: Str, now: Duration) {
+  if @slots[slot] is not :running(_) or protocol.is_comment(line) { return }
+  (some(request), some(reply)) = (@checker(slot).session.pending, protocol.parse_reply(line))
+    else return @kill_for_saying(slot, line)
+
+  took = now - @checker(slot).asked_at
+  match @checker(slot).session.hear(reply) {
+    :loaded(context) => _ = @load_faults.swap_remove(context)
+    :rejected(context) => @block(context, :rejected(reply.note))
+    :retracted => {}
+    :proved(goal) => @ledger.settle(goal, :proved(reply.note))
+    :refuted(goal) => @ledger.settle(goal, :refuted(reply.note))
+    :gave_up(goal) => @ledger.settle(goal, :gave_up(reply.note))
+    :off_protocol => return @kill_for_saying(slot, line)
+  }
+
+  @timings.record(request, took, @goals)
+}
+
+// Notes that a slot's process is gone, or never started. `how` finishes "the checker ...".
+pub fn Dispatcher.note_end(edit self, slot: SlotId, how: Str) {
+  if replace(edit @slots[slot], :vacant) is :running(lost) { @recover(lost.session, :ended(how)) }
+}
+
+// Ends the run early. Nothing may be planned or heard afterward.
+pub fn Dispatcher.interrupt(edit self) { @ledger.interrupt() }
+
+fn Dispatcher.checker(self, slot: SlotId) -> edit Checker {
+  :running(checker) = edit @slots[slot] else panic("only a running checker is asked or heard")
+  checker
+}
+
+fn Dispatcher.deadline(self, slot: SlotId) -> Duration? {
+  :running(checker) = @slots[slot] else return none
+  request = try checker.session.pending
+  checker.asked_at
+    + if request is :attempt(_) { @policy.goal_timeout } else { @policy.load_timeout }
+}
+
+// An idle checker sticks to its destination while goals wait there, and otherwise stops where it
+// is.
+fn Dispatcher.keep_course(edit self, slot: SlotId, now: Duration) {
+  :running(checker) = @slots[slot] else return
+  if checker.session.pending is not none { return }
+  if @backlog.at(checker.destination).own_goals.first() is some(goal) {
+    @step_toward(slot, goal, now)
+  } else {
+    top = checker.session.held.last() else panic("an idle checker holds at least the root")
+    @checker(slot).destination = top
+  }
+}
+
+fn Dispatcher.best_move(self, now: Duration) -> (SlotId, GoalId)? {
+  var candidates = List<SlotId>(), positions = List<Position>()
+  for slot: SlotId, state in @slots {
+    positions.push(match state {
+      :dying => continue
+      :vacant => Position { held: [], destination: none }
+      :running(checker) => Position {
+        held: checker.session.held,
+        destination: checker.destination,
+        request: checker.session.pending,
+        elapsed: now - checker.asked_at,
+      }
+    })
+
+    candidates.push(slot)
+  }
+
+  barred = @load_faults.keys().filter(context => @is_out_of_retries(context))
+  situation = Situation {
+    goals: @goals,
+    backlog: @backlog,
+    timings: @timings,
+    positions,
+    barred,
+    reload_weight: @policy.reload_weight,
+  }
+
+  chosen = try situation.best_assignment()
+  (candidates[chosen.position], chosen.goal)
+}
+
+// A goal isn't reserved until it's tried, so whoever reaches its context first gets it.
+fn Dispatcher.step_toward(edit self, slot: SlotId, goal: GoalId, now: Duration) {
+  destination = @goals.goals[goal].context
+  if @slots[slot] is :vacant {
+    @slots[slot] = :running(Checker { session: Session.new(), destination, asked_at: now })
+    @orders.push(:start(slot))
+  }
+
+  :running(checker) = edit @slots[slot] else panic("a dying checker isn't given work")
+  checker.destination = destination
+  checker.asked_at = now
+  @orders.push(:send(slot, checker.session.step_toward(goal, @goals)))
+  request = checker.session.pending else panic("a step makes a request")
+  match request {
+    :load(context) => if context == root { @effort.starts += 1 } else { @effort.loads += 1 }
+    :retract => @effort.retracts += 1
+    :attempt(_) => {
+      @ledger.begin(goal)
+      @backlog.remove(goal, @goals)
+    }
+  }
+}
+
+fn Dispatcher.kill_for_saying(edit self, slot: SlotId, line: Str) {
+  @kill(slot, :off_protocol(printf.replace_control_chars(line)))
+}
+
+fn Dispatcher.kill(edit self, slot: SlotId, fault: Fault) {
+  :running(lost) = replace(edit @slots[slot], :dying) else panic("only a running checker is killed")
+  @orders.push(:kill(slot))
+  @recover(lost.session, fault)
+}
+
+// Blames a checker's loss on what it was doing. Its replacement is routed like any new checker,
+// which rebuilds as much of the context as the remaining goals need.
+fn Dispatcher.recover(edit self, lost: Session, fault: Fault) {
+  @effort.losses += 1
+  match lost.pending {
+    some(:attempt(goal)) => {
+      @goal_faults.increment(goal)
+      if fault is :timed_out or @goal_faults[goal] > @policy.retries {
+        @ledger.settle(goal, :fault(fault))
+      } else {
+        @ledger.put_back(goal)
+        @backlog.add(goal, @goals)
+      }
+    }
+    some(:load(context)) => {
+      @load_faults.increment(context)
+      if @is_out_of_retries(context) and not @is_held_or_loading(context) {
+        @block(context, :fault(fault))
+      }
+    }
+    some(:retract) | none => {}
+  }
+}
+
+fn Dispatcher.is_out_of_retries(self, context: ContextId) -> Bool {
+  @load_faults.get(context) is some(faults) and faults > @policy.retries
+}
+
+fn Dispatcher.is_held_or_loading(self, context: ContextId) -> Bool {
+  @slots.any(slot => {
+    slot is :running(checker)
+      and (checker.session.held.has(context) or checker.session.pending == :load(context))
+  })
+}
+
+fn Dispatcher.block(edit self, context: ContextId, obstacle: Obstacle) {
+  @ledger.block(context, obstacle, @goals)
+  for goal in @goals.contexts[context].beneath { @backlog.remove(goal, @goals) }
+  _ = @load_faults.swap_remove(context)
+}
