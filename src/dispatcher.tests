@@ -44,3 +44,145 @@ test "a goal that crashes its checker is retried as often as allowed" {
   expect bench.run(text, Policy { ..one_job, retries: 0 }).outcomes
     == [:fault(crashed), :fault(crashed)]
 }
+
+test "a goal isn't lost when it gets the wrong kind of answer" {
+  expect bench.run("goal g: g 0 babble ok", one_job).outcomes == [:fault(:off_protocol("2 ok"))]
+}
+
+test "an assumption that never loads blocks the goals beneath it" {
+  text = "assume a 1 crash hang\n goal g: g 1 proved\ngoal h: h 1 proved"
+  expect bench.run(text, one_job).outcomes == [:blocked(ContextId(1), :fault(:timed_out)), proved]
+}
+
+// One assumption, with `count` goals beneath it that each take `goal_ms`.
+fn family(assumption: Str, count: Int, goal_ms: Int) -> Text {
+  (label, _) = assumption.cut(' ')
+  var text = "assume {assumption}\n"
+  for number in 0..count { text.add(" goal {label}{number}: g {goal_ms} proved\n") }
+  text
+}
+
+const four_jobs = Policy { ..one_job, jobs: 4 }
+
+test "an assumption that crashes other checkers doesn't block the one that holds it" {
+  run = bench.run(family("a 10 ok crash", 100, 1000), four_jobs)
+  expect run.outcomes.all(outcome => outcome == proved)
+  expect run.effort.losses == 3
+}
+
+test "a checker that never starts is given up on once, and not for each goal" {
+  run = bench.run(family("a 1 ok", 100, 1), one_job, hello: "hello 1 crash")
+  expect run.outcomes.all(outcome => outcome == :blocked(root, :fault(crashed)))
+  expect run.effort.starts == 2
+}
+
+test "a checker that can't retract is replaced, at no cost to any goal" {
+  retract = "retract 1 {each("crash", "hang", "rejected")}"
+  run = bench.run(
+    family("a 1 ok", 1, 1) + family("b 1 ok", 1, 1),
+    Policy { ..one_job, retries: 0 },
+    retract: retract,
+  )
+  expect run.outcomes == [proved, proved]
+}
+
+test "unrelated families are spread out, and nothing is loaded twice" {
+  run = bench.run(
+    ["a", "b", "c", "d"].map(label => family("{label} 10000 ok", 50, 10)).join(""),
+    four_jobs,
+  )
+  expect run.effort == Effort { starts: 4, loads: 4 }
+  expect run.took == 10_501ms
+}
+
+test "a long queue is shared, and a short one isn't" {
+  long = bench.run(family("a 1000 ok", 400, 100), four_jobs)
+  expect long.effort.loads == 4 and long.took == 11_001ms
+  short = bench.run(family("a 10000 ok", 8, 100), four_jobs)
+  expect short.effort.loads == 1 and short.took == 10_801ms
+}
+
+test "idle checkers join in once the goals turn out to be slow" {
+  run = bench.run(family("a 1000 ok", 4, 60_000), Policy { ..four_jobs, goal_timeout: 2m })
+
+  // They join about 3 s apart, each when the newest goal is overdue by twice the load's time.
+  expect run.effort.loads == 4 and run.took == 70_164ms
+}
+
+type Letter = a | b | c
+type Milliseconds = Int where 0 <= it <= 4000
+type FewJobs = Int where 1 <= it <= 5
+type FewRetries = Int where 0 <= it <= 2
+data Sequent { assumptions: List<Letter>, time: Milliseconds, first: Act, later: Act }
+
+// Writes out the goals. `acts` says how each letter behaves when it's assumed.
+fn outline_of(sequents: [Sequent], acts: fn(Letter) -> Text) -> Text {
+  var text = ""
+  for number, goal in sequents {
+    for depth, letter in goal.assumptions {
+      text.add("{" ".repeat(depth)}assume {letter.name} {acts(letter)}\n")
+    }
+
+    text.add(" ".repeat(goal.assumptions.size))
+    text.add("goal g{number}: g{number} {goal.time} {goal.first.name} {goal.later.name}\n")
+  }
+
+  text
+}
+
+test "whatever the checkers do, a verdict is the one given under the goal's own assumptions" (
+  sequents: List<Sequent>,
+  jobs: FewJobs,
+  retries: FewRetries,
+  reload_weight: ReloadWeight,
+  trouble: [Act; 4],
+) {
+  text = outline_of(sequents, letter => match letter {
+    :a => "700 ok"
+    :b => "30 ok {trouble[0].name} ok"
+    :c => "2 ok ok {trouble[1].name}"
+  })
+
+  run = bench.run(
+    text,
+    Policy { ..one_job, jobs, retries, reload_weight },
+    hello: "hello 5 ok {trouble[2].name} ok",
+    retract: "retract 1 ok {trouble[3].name} ok",
+  )
+
+  for number, goal in sequents {
+    attempts = run.attempts.filter(attempt => attempt.label == "g{number}")
+    expect attempts.size <= retries + 1
+    for attempt in attempts {
+      expect attempt.stack == goal.assumptions.map(letter => "{letter.name}")
+    }
+
+    expect (run.outcomes[number] is :proved(_)) == (attempts.last()?.act == :proved)
+    expect (run.outcomes[number] is :refuted(_)) == (attempts.last()?.act == :refuted)
+  }
+}
+
+test "a goal is blocked exactly if it's beneath a rejected assumption" (
+  sequents: List<Sequent>,
+  jobs: FewJobs,
+) {
+  text = outline_of(sequents, letter => if letter is :c { "9 rejected" } else { "50 ok" })
+  run = bench.run(text, Policy { ..one_job, jobs })
+  for number, goal in sequents {
+    expect (run.outcomes[number] is :blocked(_, _)) == goal.assumptions.has(:c)
+    expect run.attempts.any(attempt => attempt.label == "g{number}") != goal.assumptions.has(:c)
+  }
+}
+
+test "one healthy checker loads each shared beginning once" (lists: List<List<Letter>>) {
+  sequents =
+    lists.map(assumptions => Sequent { assumptions, time: 1, first: :proved, later: :proved })
+  var beginnings = Set<List<Letter>>()
+  for list in lists {
+    for size in 1..=list.size { beginnings.add(list[..size]) }
+  }
+
+  run = bench.run(outline_of(sequents, _ => "50 ok"), one_job)
+  expect run.outcomes.all(outcome => outcome == proved)
+  expect run.effort.loads == beginnings.size
+}

@@ -56,7 +56,13 @@ pub type Progress =
 
 pub fn Session.hear(edit self, reply: Reply) -> Progress {
   claim @last_number == old @last_number
-  claim result is :off_protocol or (reply.number == @last_number and @pending is none)
+
+  // A request stays pending until it's properly answered, so that a failure can be put down to it.
+  claim if result is :off_protocol {
+    @pending == old @pending
+  } else {
+    reply.number == @last_number and @pending is none
+  }
 
   // A verdict is the checker's own word, about the goal that it was just asked to try.
   claim if result is :proved(goal) { old @pending == :attempt(goal) and reply.answer is :proved }
@@ -76,8 +82,8 @@ pub fn Session.hear(edit self, reply: Reply) -> Progress {
   }
 
   if reply.number != @last_number { return :off_protocol }
-  request = @pending.take() else return :off_protocol
-  match (request, reply.answer) {
+  request = @pending else return :off_protocol
+  progress: Progress = match (request, reply.answer) {
     (:load(context), :ok) => {
       @held.push(context)
       :loaded(context)
@@ -90,6 +96,9 @@ pub fn Session.hear(edit self, reply: Reply) -> Progress {
     (:attempt(goal), :proved) => :proved(goal)
     (:attempt(goal), :refuted) => :refuted(goal)
     (:attempt(goal), :unknown) => :gave_up(goal)
-    else => :off_protocol
+    else => return :off_protocol
   }
+
+  @pending = none
+  progress
 }
