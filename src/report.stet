@@ -1,0 +1,85 @@
+// Words the outcomes for the user.
+import ./dispatcher { Effort }
+import ./ledger { Fault, Ledger, Obstacle, Outcome }
+import ./tree { ContextId, GoalId, Tree, root }
+
+pub type Verdict = proved | refuted | unknown
+
+pub fn verdict(outcome: Outcome) -> Verdict {
+  claim (result is :proved) == (outcome is :proved(_))
+  claim (result is :refuted) == (outcome is :refuted(_))
+
+  match outcome {
+    :proved(_) => :proved
+    :refuted(_) => :refuted
+    :gave_up(_) | :fault(_) | :blocked(_, _) | :interrupted => :unknown
+  }
+}
+
+// The verdicts that have been printed so far.
+pub type Report { verdicts: List<Verdict> = [], lacked_checker: Bool = false }
+
+pub fn Report.new() -> Report { Report {} }
+
+// Returns the lines that have become ready. They come in the file's order, whichever checker
+// finishes first, so that two runs can be compared.
+pub fn Report.new_lines(edit self, outcomes: Ledger, goals: Tree) -> Text {
+  var lines = ""
+  while outcomes.states.get(@verdicts.size) is some(:settled(outcome)) {
+    name = goals.goals[GoalId(@verdicts.size)].name
+    lines.add(with_note("{verdict(outcome).name} {name}", explain(outcome, goals)) + "\n")
+    @verdicts.push(verdict(outcome))
+    if outcome is :blocked(context, _) and context == root { @lacked_checker = true }
+  }
+
+  lines
+}
+
+pub fn Report.summary(self, effort: Effort) -> Text {
+  counts = Verdict.all.map(kind => "{@verdicts.count(given => given == kind)} {kind.name}")
+  work = [
+    effort.loads.with_noun("load", "loads"),
+    effort.retracts.with_noun("retraction", "retractions"),
+    effort.starts.with_noun("checker started", "checkers started"),
+    "{effort.losses} lost",
+  ]
+  "{counts.join(", ")} ({work.join(", ")})"
+}
+
+pub fn Report.exit_code(self) -> u8 {
+  if @lacked_checker { 2 } else if @verdicts.all(given => given is :proved) { 0 } else { 1 }
+}
+
+fn explain(outcome: Outcome, goals: Tree) -> Text {
+  match outcome {
+    :proved(note) | :refuted(note) => note
+    :gave_up(note) => with_note("the checker gave up", note)
+    :fault(fault) => explain_fault(fault)
+    :blocked(context, obstacle) => explain_block(context, obstacle, goals)
+    :interrupted => "the run was interrupted"
+  }
+}
+
+fn explain_fault(fault: Fault) -> Text {
+  match fault {
+    :timed_out => "the checker timed out"
+    :ended(how) => "the checker {how}"
+    :off_protocol(line) => "the checker unexpectedly said \"{line}\""
+  }
+}
+
+fn explain_block(context: ContextId, obstacle: Obstacle, goals: Tree) -> Text {
+  cause = match obstacle {
+    :rejected(note) => with_note("the checker rejected it", note)
+    :fault(fault) => explain_fault(fault)
+  }
+
+  match goals.contexts[context].assumption {
+    some(assumption) => "blocked by the assumption on line {assumption.line}: {cause}"
+    none => "no checker would start: {cause}"
+  }
+}
+
+fn with_note(text: Str, note: Str) -> Text {
+  if note.is_empty() { text } else { "{text}: {note}" }
+}
