@@ -1,0 +1,117 @@
+#!/usr/bin/env python3
+"""Runs the built program, $PROGRAM, against real processes, pipes and signals."""
+import os
+import random
+import signal
+import subprocess
+import sys
+import time
+from pathlib import Path
+
+# A goal is "ACT ASSUMPTION...". The checker refutes it if its stack holds anything else.
+CHECKER = r"""
+import os, subprocess, sys, time
+stack = []
+for line in sys.stdin:
+    number, command, *words = line.split()
+    answer = "ok"
+    if command == "assume" and words == ["bad"]:
+        answer = "rejected"
+    elif command == "assume":
+        stack += words
+    elif command == "retract":
+        stack.pop()
+    elif command == "try":
+        answer = "proved" if words[1:] == stack else "refuted"
+        if words[0] == "crash":
+            print(number, "proved", end="", flush=True)
+            os.kill(os.getpid(), 9)
+        if words[0] == "hang":
+            helper = subprocess.Popen(["sleep", "120"], start_new_session=True)
+            with open("pids", "a") as pids:
+                print(os.getpid(), helper.pid, file=pids)
+            time.sleep(120)
+        if words[0] == "chatter":
+            answer += " " + "x" * 100_000
+        if words[0] == "mark":
+            open("mark", "w").close()
+    print(number, answer, flush=True)
+"""
+
+
+def start(goals, *options, stdout=subprocess.PIPE):
+    """Each goal is an act and a list of assumptions."""
+    with open("goals", "w") as file:
+        for number, (act, assumptions) in enumerate(goals):
+            for depth, assumption in enumerate(assumptions):
+                print(" " * depth + "assume", assumption, file=file)
+            print(" " * len(assumptions) + f"goal g{number}:", act, *assumptions, file=file)
+    Path("pids").write_text("")
+    command = [os.environ["PROGRAM"], "--goals", "goals", *options, sys.executable, "-c", CHECKER]
+    return subprocess.Popen(command, stdout=stdout, text=True)
+
+
+def finish(process):
+    return process.communicate(timeout=120)[0].splitlines()
+
+
+def wait_until(condition):
+    deadline = time.monotonic() + 30
+    while not condition():
+        assert time.monotonic() < deadline, "waited too long"
+        time.sleep(0.02)
+
+
+def hanging_processes():
+    return [pid for pid in Path("pids").read_text().split() if Path("/proc", pid).exists()]
+
+
+def test_thousands_of_goals_each_get_their_own_assumptions():
+    draw = random.Random(1)
+    goals, expected = [], []
+    for number in range(20_000):
+        assumptions = draw.choices(["a", "b", "c", "bad"], [20, 20, 20, 1], k=draw.randrange(9))
+        act = "crash" if number % 1000 == 0 else "check"
+        goals.append((act, assumptions))
+        verdict = "unknown" if act == "crash" or "bad" in assumptions else "proved"
+        expected.append(f"{verdict} g{number}")
+    assert [line.split(":")[0] for line in finish(start(goals, "-j", "6"))] == expected
+
+
+def test_a_timeout_kills_the_whole_tree_and_the_context_is_rebuilt():
+    process = start([("hang", ["a", "b"]), ("check", ["a", "b"])], "-j", "1", "--timeout", "3s")
+    assert finish(process) == ["unknown g0: the checker timed out", "proved g1"]
+    assert Path("pids").read_text() and not hanging_processes()
+
+
+def test_no_process_outlives_a_signal():
+    for sent in [signal.SIGTERM, signal.SIGKILL]:
+        process = start([("check", []), ("hang", [])], "-j", "1")
+        wait_until(hanging_processes)
+        process.send_signal(sent)
+        rest = [] if sent == signal.SIGKILL else ["unknown g1: the run was interrupted"]
+        assert finish(process) == ["proved g0"] + rest
+        assert process.returncode == -sent
+        wait_until(lambda: not hanging_processes())
+
+
+def test_a_statement_may_be_larger_than_a_pipe():
+    assert finish(start([("check", ["a" * 5_000_000])])) == ["proved g0"]
+
+
+def test_unread_output_does_not_hold_up_the_checkers():
+    process = start([("chatter", [])] * 5 + [("mark", [])], "-j", "1")
+    wait_until(Path("mark").exists)
+    assert len(finish(process)) == 6 and process.returncode == 0
+
+
+def test_lost_output_ends_the_run():
+    with open("/dev/full", "w") as full:
+        process = start([("check", []), ("hang", [])], "-j", "1", stdout=full)
+    assert process.wait(timeout=30) == 3 and not hanging_processes()
+
+
+for name, test in list(globals().items()):
+    if name.startswith("test_"):
+        print(name, flush=True)
+        test()
