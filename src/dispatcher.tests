@@ -102,6 +102,17 @@ test "a long queue is shared, and a short one isn't" {
   expect short.effort.loads == 1 and short.took == 10_801ms
 }
 
+test "a chain of slow assumptions is replayed only if its goals are worth sharing" {
+  (goal_ms, loads) = each((10, 30), (20_000, 114))
+  var text = ""
+  for depth in 0..30 {
+    indent = " ".repeat(depth)
+    text.add("{indent}assume a 1000 ok\n{indent} goal g{depth}: g {goal_ms} proved\n")
+  }
+
+  expect bench.run(text, Policy { ..four_jobs, goal_timeout: 1m }).effort.loads == loads
+}
+
 test "idle checkers join in once the goals turn out to be slow" {
   run = bench.run(family("a 1000 ok", 4, 60_000), Policy { ..four_jobs, goal_timeout: 2m })
 

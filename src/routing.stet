@@ -35,7 +35,9 @@ pub data Assignment { position: Size, goal: GoalId }
 // The checkers that occupy one context.
 type Crowd {
   size: Size = 0,
-  arriving: Size = 0,              // how many are on their way to this context's own goals
+  residents: Size = 0,             // how many have this very context as their destination
+  arriving: Size = 0,              // how many of those are still on their way
+  open_descendants: Size = 0,      // how many deeper contexts with waiting goals they occupy
   first_free: Duration = forever,  // how long until one of them can begin a goal
 }
 
@@ -139,39 +141,70 @@ fn Situation.crowds(self, load_times: Map<ContextId, Duration>) -> Map<ContextId
     }
 
     free_in = @time_left(position) + @travel_time(@price(held_next, destination, load_times))
-    is_traveling = position.request is some(:load(_) | :retract)
-    for context in @goals.path(destination) {
+    var newly_occupied = 0
+    for context in reverse @goals.path(destination) {
       edit crowd = crowds.get_or_insert(context, Crowd {})
       crowd.size += 1
       crowd.first_free = min(crowd.first_free, free_in)
-      if is_traveling and context == destination { crowd.arriving += 1 }
+      crowd.open_descendants += newly_occupied
+      if crowd.size == 1 and @backlog.at(context).goal_count > 0 { newly_occupied += 1 }
     }
+
+    crowds[destination].residents += 1
+    if position.request is some(:load(_) | :retract) { crowds[destination].arriving += 1 }
   }
 
   crowds
 }
 
 fn Situation.openings(self, crowds: Map<ContextId, Crowd>) -> List<Opening> {
-  crowds.filter_map((context, crowd) => {
+  var openings = List<Opening>()
+  for context, crowd in crowds {
     branch = @backlog.at(context)
-    wait = @expected_wait(context, crowd)
-    has_spare_goal = branch.own_goals.size() > crowd.arriving
-    if not has_spare_goal
-        and branch.open_children.iter().first_where(child => not crowds.has(child))
-          is some(untouched) {
-      return Opening { context, goal: @backlog.first_goal(untouched), wait, is_contested: false }
+    if branch.own_goals.first() is some(goal) {
+      is_contested = branch.own_goals.size() <= crowd.arriving
+      openings.push(Opening { context, goal, wait: @goal_wait(context, crowd), is_contested })
     }
 
-    Opening { context, goal: try branch.own_goals.first(), wait, is_contested: not has_spare_goal }
-  })
+    if branch.open_children.iter().first_where(child => not crowds.has(child)) is some(untouched) {
+      wait = @branch_wait(context, crowd, untouched)
+      openings.push(Opening {
+        context,
+        goal: @backlog.first_goal(untouched),
+        wait,
+        is_contested: false,
+      })
+    }
+  }
+
+  openings
 }
 
-// How long the last goal beneath `context` waits to begin, if its crowd gets no help. Each of them
-// takes one goal, and they share the work that's ahead of the rest.
-fn Situation.expected_wait(self, context: ContextId, crowd: Crowd) -> Duration {
+// How long the last of a context's own goals waits to begin, if its crowd gets no help. Residents
+// try those goals before going deeper. With no resident, they wait for all the deeper work.
+fn Situation.goal_wait(self, context: ContextId, crowd: Crowd) -> Duration {
+  if crowd.residents == 0 {
+    return crowd.first_free + @work_left(context, crowd) / crowd.size
+  }
+
+  queued = max(@backlog.at(context).own_goals.size() - crowd.residents, 0)
+  crowd.first_free + @timings.typical_goal(context) * queued / crowd.residents
+}
+
+// How long an untouched child may wait to be entered, if its parent's crowd gets no help. The work
+// inside it doesn't count, since a helper would be no quicker at that. Counting it would have every
+// checker replay the whole of a long chain of assumptions.
+fn Situation.branch_wait(self, parent: ContextId, crowd: Crowd, child: ContextId) -> Duration {
+  inside = @backlog.at(child)
+  work_inside = @work(parent, inside.goal_count, inside.open_descendants + 1)
+  crowd.first_free + (@work_left(parent, crowd) - work_inside) / crowd.size
+}
+
+fn Situation.work_left(self, context: ContextId, crowd: Crowd) -> Duration {
   branch = @backlog.at(context)
-  if branch.goal_count <= crowd.size { return crowd.first_free }
-  loading = @timings.typical_load(context) * branch.open_descendants
-  per_goal = @timings.typical_goal(context) + loading / branch.goal_count
-  crowd.first_free + per_goal * (branch.goal_count - crowd.size) / crowd.size
+  @work(context, branch.goal_count, branch.open_descendants - crowd.open_descendants)
+}
+
+fn Situation.work(self, beneath: ContextId, goal_count: Int, load_count: Int) -> Duration {
+  @timings.typical_goal(beneath) * goal_count + @timings.typical_load(beneath) * load_count
 }
