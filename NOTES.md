@@ -9,5 +9,14 @@
 2. A rejected assumption blocks just the goals beneath it.
 3. A crash or a timeout is never reported as a proof or a refutation, and nor is the answer to some other question.
 4. Every goal is reported exactly once, and the run ends, however the checkers behave.
-5. A checker never undoes an assumption that the goal it's heading for needs, and never loads one that it doesn't.
+5. On its way to a goal, a checker never undoes the beginning that they share, and never loads an assumption that the goal lacks.
 6. No checker, and nothing that a checker started, is left running afterward.
+
+## Other rules
+- Two assumptions are the same if their text is, apart from the space around it, and they follow the same assumptions. A blocked goal's message names the line where that assumption first appears.
+- A goal that times out isn't retried. One whose checker crashes or breaks the protocol is, up to `--retries` times.
+- A whole reply that's read before its checker is killed counts, even if the checker then crashes. A line with no ending doesn't count.
+- A rejection isn't retried. It blocks the goals that are still waiting beneath the assumption, and leaves alone any that a checker which accepted it has tried or is trying.
+- A start or an assumption that crashes or times out more than `--retries` times in a row is left to the checkers that already have it. If none has it or is loading it, the goals waiting beneath it are unknown.
+- Checkers are started only as they're needed. At the end they have one second to exit after their input closes. After a signal or a timeout they're killed at once.
+- A file with no goals prints no verdicts, and exits with 0.
