@@ -59,8 +59,6 @@ pub fn Tree.add_goal(edit self, goal: Goal) {
   id = GoalId(@goals.size)
   path = copy @contexts[goal.context].path
   for done, context in path {
-    invariant @contexts.size == old @contexts.size
-    invariant every at in 0..@contexts.size { @contexts[at].path == (old @contexts)[at].path }
     invariant every other: ContextId, listed: GoalId {
       if Int(other) < @contexts.size {
         @contexts[other].beneath.has(listed)
