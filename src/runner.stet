@@ -2,15 +2,18 @@
 // do.
 import children { Children }
 import exec
-import streams { LineReader }
 import system
 import tasks
 import ./dispatcher { Dispatcher, Order, SlotId }
+import ./lines { Splitter }
 
 // How long the checkers have to exit by themselves once every goal is settled.
 const exit_grace = 1s
 
-type Processes { running: Children<SlotId>, readers: Map<SlotId, LineReader> = Map() }
+// How much is kept of each line that a checker prints.
+const max_line_bytes = 1 << 20
+
+type Processes { running: Children<SlotId>, splitters: Map<SlotId, Splitter> = Map() }
 
 // Gives every goal an outcome, even if the task is canceled, and leaves no process behind. It calls
 // `on_progress` whenever there may be new outcomes. That mustn't wait, since the checkers' time
@@ -42,7 +45,7 @@ fn Processes.carry_out(edit self, order: Order, checker: Command) {
         panic("a slot isn't reused until its process is gone")
       }
 
-      @readers[slot] = LineReader.new(system.no_limit)
+      @splitters[slot] = Splitter.new(max_line_bytes)
     }
     // A checker that has closed its input will exit or time out, and is dealt with then.
     :send(slot, line) => _ = @running.send(slot, line)
@@ -53,12 +56,8 @@ fn Processes.carry_out(edit self, order: Order, checker: Command) {
 fn Processes.pass_on_events(edit self, edit state: Dispatcher, now: Duration) {
   while @running.next() is some(event) {
     match event {
-      :output(slot, chunk) => {
-        var unread = copy chunk
-        edit reader = @readers[slot]
-        while reader.next_from_buffer(edit unread, false) catch _ { panic("lines have no limit") } {
-          state.hear(slot, reader.line().utf8_lossy(), now)
-        }
+      :output(slot, chunk) => for line in @splitters[slot].split(chunk) {
+        state.hear(slot, line, now)
       }
       // A last line with no ending is left unread, since the crash may have cut it short.
       :exited(slot, ending) => state.note_end(slot, describe(ending.status))
@@ -68,7 +67,7 @@ fn Processes.pass_on_events(edit self, edit state: Dispatcher, now: Duration) {
 }
 
 fn Processes.dismiss(edit self) {
-  for slot in @readers.keys() {
+  for slot in @splitters.keys() {
     @running.close(slot)
     @running.set_time_limit(slot, exit_grace)
   }

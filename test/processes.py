@@ -10,7 +10,7 @@ from pathlib import Path
 
 # A goal is "ACT ASSUMPTION...". The checker refutes it if its stack holds anything else.
 CHECKER = r"""
-import os, subprocess, sys, time
+import itertools, os, subprocess, sys, time
 stack = []
 for line in sys.stdin:
     number, command, *words = line.split()
@@ -33,6 +33,12 @@ for line in sys.stdin:
             time.sleep(120)
         if words[0] == "chatter":
             answer += " " + "x" * 100_000
+        if words[0] in ["flood", "endless"]:
+            print(number, answer, end=" ")
+            for _ in range(300) if words[0] == "flood" else itertools.count():
+                sys.stdout.write("x" * 1_000_000)
+            print(flush=True)
+            continue
         if words[0] == "mark":
             open("mark", "w").close()
     print(number, answer, flush=True)
@@ -97,6 +103,24 @@ def test_no_process_outlives_a_signal():
 
 def test_a_statement_may_be_larger_than_a_pipe():
     assert finish(start([("check", ["a" * 5_000_000])])) == ["proved g0"]
+
+
+def test_a_huge_line_is_cut_and_takes_little_memory():
+    process = start([("flood", []), ("hang", [])], "-j", "1")
+    try:
+        line = process.stdout.readline()
+        status = Path("/proc", str(process.pid), "status").read_text()
+    finally:
+        process.terminate()
+        finish(process)
+    assert line == "proved g0: " + "x" * (2**20 - len("2 proved ")) + "...\n"
+    peak_kilobytes = int(status.split("VmHWM:")[1].split()[0])
+    assert peak_kilobytes < 100_000, peak_kilobytes
+
+
+def test_a_line_that_never_ends_is_a_timeout():
+    process = start([("endless", []), ("check", [])], "-j", "1", "--timeout", "2s")
+    assert finish(process) == ["unknown g0: the checker timed out", "proved g1"]
 
 
 def test_unread_output_does_not_hold_up_the_checkers():
