@@ -19,5 +19,6 @@
 - Only the first 1 MiB of a checker's line is kept. A longer one still counts once it ends, and its note ends in `...`.
 - A rejection isn't retried. It blocks the goals that are still waiting beneath the assumption, and leaves alone any that a checker which accepted it has tried or is trying.
 - A start or an assumption that crashes or times out more than `--retries` times in a row is left to the checkers that already have it. If none has it or is loading it, the goals waiting beneath it are unknown.
+- A checker that exits or prints a stray line together with its `ok` has failed that start or assumption. If that comes later, it counts against the next request.
 - Checkers are started only as they're needed. At the end they have one second to exit after their input closes. After a signal or a timeout they're killed at once.
 - A file with no goals prints no verdicts, and exits with 0.

@@ -7,7 +7,20 @@ import ./dispatcher { Dispatcher, Effort, Policy, SlotId }
 import ./ledger { Outcome }
 import ./outline
 
-pub type Act = ok | rejected | proved | refuted | unknown | crash | hang | babble | stutter
+// `quit` and `ramble` answer with ok, or prove the goal, and then at once exit or print a stray
+// line.
+pub type Act =
+  | ok
+  | rejected
+  | proved
+  | refuted
+  | unknown
+  | crash
+  | hang
+  | babble
+  | stutter
+  | quit
+  | ramble
 
 pub data Attempt { label: Text, stack: List<Text>, act: Act }
 
@@ -82,11 +95,14 @@ fn Bench.receive(edit self, slot: SlotId, line: Str) {
   if command == "retract" { expect checker.stack.pop() is not none }
   if command == "try" { @attempts.push(Attempt { label, stack: checker.stack, act }) }
   checker.number = number
+  success = if command == "try" { "{number} proved" } else { "{number} ok" }
   checker.output = match act {
     :crash => Output { due, lines: [], exits: true }
     :hang => Output { due: 24h, lines: [] }
     :babble => Output { due, lines: ["proved", "{number} proved"] }
     :stutter => Output { due, lines: ["{number} unknown", "{number} proved"] }
+    :quit => Output { due, lines: [success], exits: true }
+    :ramble => Output { due, lines: [success, "by the way"] }
     else => Output { due, lines: ["# working", "{number} {act.name}"] }
   }
 }

@@ -29,7 +29,15 @@ pub type Order = start(SlotId) | send(SlotId, Text) | kill(SlotId)
 // How much was asked of the checkers, and how many of them were lost.
 pub data Effort { starts: Size = 0, loads: Size = 0, retracts: Size = 0, losses: Size = 0 }
 
-type Checker { session: Session, destination: ContextId, asked_at: Duration }
+// A load that was acknowledged, and how often in a row it had failed until then.
+type Loaded { context: ContextId, earlier_faults: Int }
+
+type Checker {
+  session: Session,
+  destination: ContextId,
+  asked_at: Duration,
+  just_loaded: Loaded? = none,  // from the reply until the next plan
+}
 
 // A slot is dying from the kill until the process is gone. Whatever it prints then is ignored.
 type Slot = vacant | running(Checker) | dying
@@ -102,7 +110,10 @@ pub fn Dispatcher.hear(edit self, slot: SlotId, line: Str, now: Duration) {
 
   took = now - @checker(slot).asked_at
   match @checker(slot).session.hear(reply) {
-    :loaded(context) => _ = @load_faults.swap_remove(context)
+    :loaded(context) => {
+      earlier_faults = @load_faults.swap_remove(context) else 0
+      @checker(slot).just_loaded = Loaded { context, earlier_faults }
+    }
     :rejected(context) => @block(context, :rejected(reply.note))
     :retracted => {}
     :proved(goal) => @ledger.settle(goal, :proved(reply.note))
@@ -116,7 +127,7 @@ pub fn Dispatcher.hear(edit self, slot: SlotId, line: Str, now: Duration) {
 
 // Notes that a slot's process is gone, or never started. `how` finishes "the checker ...".
 pub fn Dispatcher.note_end(edit self, slot: SlotId, how: Str) {
-  if replace(edit @slots[slot], :vacant) is :running(lost) { @recover(lost.session, :ended(how)) }
+  if replace(edit @slots[slot], :vacant) is :running(lost) { @recover(lost, :ended(how)) }
 }
 
 // Ends the run early. Nothing may be planned or heard afterward.
@@ -137,13 +148,14 @@ fn Dispatcher.deadline(self, slot: SlotId) -> Duration? {
 // An idle checker sticks to its destination while goals wait there, and otherwise stops where it
 // is.
 fn Dispatcher.keep_course(edit self, slot: SlotId, now: Duration) {
-  :running(checker) = @slots[slot] else return
+  :running(checker) = edit @slots[slot] else return
   if checker.session.pending is not none { return }
+  checker.just_loaded = none
   if @backlog.at(checker.destination).own_goals.first() is some(goal) {
     @step_toward(slot, goal, now)
   } else {
     top = checker.session.held.last() else panic("an idle checker holds at least the root")
-    @checker(slot).destination = top
+    checker.destination = top
   }
 }
 
@@ -208,14 +220,14 @@ fn Dispatcher.kill_for_saying(edit self, slot: SlotId, line: Str) {
 fn Dispatcher.kill(edit self, slot: SlotId, fault: Fault) {
   :running(lost) = replace(edit @slots[slot], :dying) else panic("only a running checker is killed")
   @orders.push(:kill(slot))
-  @recover(lost.session, fault)
+  @recover(lost, fault)
 }
 
 // Blames a checker's loss on what it was doing. Its replacement is routed like any new checker,
 // which rebuilds as much of the context as the remaining goals need.
-fn Dispatcher.recover(edit self, lost: Session, fault: Fault) {
+fn Dispatcher.recover(edit self, lost: Checker, fault: Fault) {
   @effort.losses += 1
-  match lost.pending {
+  match lost.session.pending {
     some(:attempt(goal)) => {
       @goal_faults.increment(goal)
       if fault is :timed_out or @goal_faults[goal] > @policy.retries {
@@ -225,13 +237,22 @@ fn Dispatcher.recover(edit self, lost: Session, fault: Fault) {
         @backlog.add(goal, @goals)
       }
     }
-    some(:load(context)) => {
-      @load_faults.increment(context)
-      if @is_out_of_retries(context) and not @is_held_or_loading(context) {
-        @block(context, :fault(fault))
-      }
+    some(:load(context)) => @blame_load(context, fault)
+    some(:retract) => {}
+
+    // If this were nobody's fault, a checker that always dies just after an `ok` would be replaced
+    // forever.
+    none => if lost.just_loaded is some(loaded) {
+      @load_faults.get_or_insert(loaded.context, 0) += loaded.earlier_faults
+      @blame_load(loaded.context, fault)
     }
-    some(:retract) | none => {}
+  }
+}
+
+fn Dispatcher.blame_load(edit self, context: ContextId, fault: Fault) {
+  @load_faults.increment(context)
+  if @is_out_of_retries(context) and not @is_held_or_loading(context) {
+    @block(context, :fault(fault))
   }
 }
 

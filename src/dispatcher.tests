@@ -76,6 +76,21 @@ test "a checker that never starts is given up on once, and not for each goal" {
   expect run.effort.starts == 2
 }
 
+test "a checker that's always lost just after an ok isn't replaced forever" {
+  (act, fault) = each((Act.quit, crashed), (Act.ramble, Fault.off_protocol("by the way")))
+  starting = bench.run("goal g: g 1 proved", one_job, hello: "hello 900 {act.name}")
+  expect starting.outcomes == [:blocked(root, :fault(fault))] and starting.effort.starts == 2
+
+  loading = bench.run(family("a 900 {act.name}", 1, 1) + family("b 1 ok", 1, 1), one_job)
+  expect loading.outcomes == [:blocked(ContextId(1), :fault(fault)), proved]
+  expect loading.effort.losses == 2
+}
+
+test "an assumption's failures only add up if they come in a row" {
+  text = "assume a 1 crash ok quit ok\n goal g: g 1 crash proved"
+  expect bench.run(text, one_job).outcomes == [proved]
+}
+
 test "a checker that can't retract is replaced, at no cost to any goal" {
   retract = "retract 1 {each("crash", "hang", "rejected")}"
   run = bench.run(
@@ -168,7 +183,8 @@ test "whatever the checkers do, a verdict is the one given under the goal's own 
       expect attempt.stack == goal.assumptions.map(letter => "{letter.name}")
     }
 
-    expect (run.outcomes[number] is :proved(_)) == (attempts.last()?.act == :proved)
+    expect (run.outcomes[number] is :proved(_))
+      == (attempts.last()?.act is some(:proved | :quit | :ramble))
     expect (run.outcomes[number] is :refuted(_)) == (attempts.last()?.act == :refuted)
   }
 }
