@@ -6,6 +6,7 @@
 import ./dispatcher { Dispatcher, Effort, Policy, SlotId }
 import ./ledger { Outcome }
 import ./outline
+import ./tree { ContextId, Tree }
 
 // `quit` and `ramble` answer with ok, or prove the goal, and then at once exit or print a stray
 // line.
@@ -24,7 +25,23 @@ pub type Act =
 
 pub data Attempt { label: Text, stack: List<Text>, act: Act }
 
-pub data Record { outcomes: List<Outcome>, attempts: List<Attempt>, effort: Effort, took: Duration }
+// A hello or an assumption. `stack` is what the checker would hold after accepting it.
+pub data Load { stack: List<Text>, act: Act }
+
+pub data Record {
+  goals: Tree,
+  outcomes: List<Outcome>,
+  attempts: List<Attempt>,
+  loads: List<Load>,
+  effort: Effort,
+  took: Duration,
+}
+
+// The labels of a context's assumptions.
+pub fn Record.stack(self, context: ContextId) -> List<Text> {
+  assumptions = @goals.path(context).filter_map(step => @goals.contexts[step].assumption)
+  assumptions.map(assumption => "{assumption.statement.cut(' ').0}")
+}
 
 pub const one_job = Policy {
   jobs: 1,
@@ -43,6 +60,7 @@ type Bench {
   checkers: Map<SlotId, FakeChecker> = Map(),
   times_seen: Map<Text, Int> = Map(),
   attempts: List<Attempt> = [],
+  loads: List<Load> = [],
   hello: Text,
   retract: Text,
 }
@@ -75,7 +93,14 @@ pub fn run(
     outcome
   })
 
-  Record { outcomes, attempts: bench.attempts, effort: state.effort, took: bench.now }
+  Record {
+    goals: state.goals,
+    outcomes,
+    attempts: bench.attempts,
+    loads: bench.loads,
+    effort: state.effort,
+    took: bench.now,
+  }
 }
 
 fn Bench.receive(edit self, slot: SlotId, line: Str) {
@@ -84,13 +109,18 @@ fn Bench.receive(edit self, slot: SlotId, line: Str) {
   statement: Text = argument else if command == "hello" { @hello } else { @retract }
   words = statement.words().list()
   label = words[0]
-  due = @now + Duration.from_ms(words[1].to_int() else panic("a statement has a time"))
+  due = @now + Duration.from_ms(words[1].parse_digits(10) else panic("a statement has a time"))
   @times_seen.increment(statement)
   act = Act.from_name(words[min(1 + @times_seen[statement], words.size - 1)])
     else panic("no such act")
 
   edit checker = @checkers[slot]
   expect checker.output is none
+  if command == "hello" { @loads.push(Load { stack: [], act }) }
+  if command == "assume" {
+    @loads.push(Load { stack: checker.stack + ["{label}"], act })
+  }
+
   if command == "assume" and act is :ok { checker.stack.push(label) }
   if command == "retract" { expect checker.stack.pop() is not none }
   if command == "try" { @attempts.push(Attempt { label, stack: checker.stack, act }) }

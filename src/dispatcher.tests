@@ -1,4 +1,4 @@
-import ./bench { Act, one_job }
+import ./bench { Act, Record, one_job }
 import ./ledger { Outcome }
 
 const proved = Outcome.proved("")
@@ -176,16 +176,62 @@ test "whatever the checkers do, a verdict is the one given under the goal's own 
     retract: "retract 1 ok {trouble[3].name} ok",
   )
 
+  expect_justified(run, sequents, retries)
+}
+
+// What a request does each time, where none is ok. The last one repeats.
+type Script = List<Act?> where 1 <= it.size <= 6
+type FewSequents = List<Sequent> where it.size <= 8
+
+fn spell(script: Script) -> Text { script.map(act => (act else Act.ok).name).join(" ") }
+
+test "a goal is unknown only for trouble of its own, even if requests fail from the first" (
+  sequents: FewSequents,
+  jobs: FewJobs,
+  retries: FewRetries,
+  reload_weight: ReloadWeight,
+  scripts: [Script; 3],
+) {
+  run = bench.run(
+    outline_of(sequents, letter => if letter is :c { "200 {spell(scripts[0])}" } else { "30 ok" }),
+    Policy { ..one_job, jobs, retries, reload_weight },
+    hello: "hello 5 {spell(scripts[1])}",
+    retract: "retract 1 {spell(scripts[2])}",
+  )
+
+  expect_justified(run, sequents, retries)
+}
+
+// Expects each outcome to follow from what the checkers did with that goal, or with its own
+// assumptions.
+fn expect_justified(run: Record, sequents: [Sequent], retries: Int) {
   for number, goal in sequents {
+    own_stack = goal.assumptions.map(letter => "{letter.name}")
     attempts = run.attempts.filter(attempt => attempt.label == "g{number}")
     expect attempts.size <= retries + 1
-    for attempt in attempts {
-      expect attempt.stack == goal.assumptions.map(letter => "{letter.name}")
-    }
+    expect attempts.all(attempt => attempt.stack == own_stack)
 
-    expect (run.outcomes[number] is :proved(_))
-      == (attempts.last()?.act is some(:proved | :quit | :ramble))
-    expect (run.outcomes[number] is :refuted(_)) == (attempts.last()?.act == :refuted)
+    // Only a crash or a broken protocol is retried.
+    failures = attempts.count(attempt => attempt.act is :crash | :babble | :ok | :rejected)
+    expect attempts[..failures].all(attempt => attempt.act is :crash | :babble | :ok | :rejected)
+
+    last_act = attempts.last()?.act
+    outcome = run.outcomes[number]
+    expect (outcome is :proved(_)) == (last_act is some(:proved | :quit | :ramble))
+    expect (outcome is :refuted(_)) == (last_act == :refuted)
+    expect (outcome is :gave_up(_)) == (last_act is some(:unknown | :stutter))
+    expect (outcome is :fault(:timed_out)) == (last_act == :hang)
+    expect (outcome is :fault(:ended(_) | :off_protocol(_))) == (failures > retries)
+    expect attempts.size <= failures + 1 and outcome is not :interrupted
+
+    :blocked(context, obstacle) = outcome else continue
+    blocker = run.stack(context)
+    expect own_stack.first_items(blocker.size) == blocker
+    acts = run.loads.filter(load => load.stack == blocker).map(load => load.act)
+    expect match obstacle {
+      :rejected(_) => acts.has(:rejected)
+      :fault(_) => acts.count(act => act is not :ok) > retries
+    }
   }
 }
 
