@@ -34,12 +34,19 @@ pub data Assignment { position: Size, goal: GoalId }
 
 // The checkers that occupy one context.
 type Crowd {
+  parent: Size?,        // where the parent's crowd is in the map
+  load_time: Duration,  // how long a new checker takes to get here
   size: Size = 0,
   residents: Size = 0,             // how many have this very context as their destination
   arriving: Size = 0,              // how many of those are still on their way
+  open_children: Size = 0,         // how many children with waiting goals they occupy
   open_descendants: Size = 0,      // how many deeper contexts with waiting goals they occupy
   first_free: Duration = forever,  // how long until one of them can begin a goal
 }
+
+// Every occupied context, each after its parent. This is made for every decision, so a context is
+// visited only a few times, however many checkers share it.
+type Crowds = Map<ContextId, Crowd>
 
 // Work that hangs from `context`, and how long it would wait without help. It's contested if
 // there's already a checker on the way for each goal.
@@ -58,8 +65,8 @@ pub fn Situation.best_assignment(self) -> Assignment? {
     return Assignment { position: first_idle, goal: @backlog.first_goal(root) }
   }
 
-  load_times = @load_times()
-  openings = @openings(@crowds(load_times))
+  crowds = @crowds()
+  openings = @openings(crowds)
 
   // Checkers that aren't running are all alike, so one stands for the rest.
   first_vacant = @positions.find_where(position => position.destination is none)
@@ -68,7 +75,7 @@ pub fn Situation.best_assignment(self) -> Assignment? {
     if position.request is not none { continue }
     if position.destination is none and index != first_vacant { continue }
     for opening in openings {
-      price = @price(position.held, opening.context, load_times)
+      price = @price(position.held, opening.context, crowds)
       if @is_worthwhile(opening, price) {
         offers.push((price, Assignment { position: index, goal: opening.goal }))
       }
@@ -82,26 +89,9 @@ pub fn Situation.best_assignment(self) -> Assignment? {
 fn Situation.is_worthwhile(self, opening: Opening, price: Price) -> Bool {
   if price.reloads == 0 and not opening.is_contested { return true }
   reloaded = @goals.path(opening.context).last_items(price.reloads)
-  if reloaded.any(context => @barred.has(context)) { return false }
+  if @barred.any(context => reloaded.has(context)) { return false }
   travel = @travel_time(price)
   opening.wait - travel > travel * @reload_weight
-}
-
-// How long each occupied context takes to load. A load that's running late shows that it's slower
-// than predicted, so nobody hopes to overtake it by starting the same load.
-fn Situation.load_times(self) -> Map<ContextId, Duration> {
-  var times = Map<ContextId, Duration>()
-  for position in @positions {
-    destination = position.destination else continue
-    for context in @goals.path(destination) {
-      edit time = times.get_or_insert(context, @timings.predict(:load(context), @goals))
-      if position.request == :load(context) {
-        time = max(time, position.elapsed + @time_left(position))
-      }
-    }
-  }
-
-  times
 }
 
 // A request that's overdue is expected to take as long again as it has overrun. So the goals behind
@@ -111,27 +101,23 @@ fn Situation.time_left(self, position: Position) -> Duration {
   (@timings.predict(request, @goals) - position.elapsed).abs()
 }
 
-fn Situation.price(
-  self,
-  held: [ContextId],
-  target: ContextId,
-  load_times: Map<ContextId, Duration>,
-) -> Price {
+fn Situation.price(self, held: [ContextId], target: ContextId, crowds: Crowds) -> Price {
   path = @goals.path(target)
-  var kept = 0
-  while kept < held.size and kept < path.size and held[kept] == path[kept] { kept += 1 }
-
-  var reloading = 0s
-  for context in path[kept..] { reloading += load_times[context] }
-  Price { reloading, reloads: path.size - kept, retracts: held.size - kept }
+  kept = held.partition_point(context => path.get(@goals.path(context).size - 1) == context)
+  saved = if kept > 0 { crowds[path[kept - 1]].load_time } else { 0s }
+  Price {
+    reloading: crowds[target].load_time - saved,
+    reloads: path.size - kept,
+    retracts: held.size - kept,
+  }
 }
 
 fn Situation.travel_time(self, price: Price) -> Duration {
   price.reloading + @timings.predict(:retract, @goals) * price.retracts
 }
 
-fn Situation.crowds(self, load_times: Map<ContextId, Duration>) -> Map<ContextId, Crowd> {
-  var crowds = Map<ContextId, Crowd>()
+fn Situation.crowds(self) -> Crowds {
+  var crowds = @empty_crowds()
   for position in @positions {
     destination = position.destination else continue
     held_next = if position.request is some(:load(next)) {
@@ -140,18 +126,54 @@ fn Situation.crowds(self, load_times: Map<ContextId, Duration>) -> Map<ContextId
       position.held
     }
 
-    free_in = @time_left(position) + @travel_time(@price(held_next, destination, load_times))
-    var newly_occupied = 0
-    for context in reverse @goals.path(destination) {
-      edit crowd = crowds.get_or_insert(context, Crowd {})
-      crowd.size += 1
-      crowd.first_free = min(crowd.first_free, free_in)
-      crowd.open_descendants += newly_occupied
-      if crowd.size == 1 and @backlog.at(context).goal_count > 0 { newly_occupied += 1 }
+    free_in = @time_left(position) + @travel_time(@price(held_next, destination, crowds))
+    edit crowd = crowds[destination]
+    crowd.size += 1
+    crowd.residents += 1
+    crowd.first_free = min(crowd.first_free, free_in)
+    if position.request is some(:load(_) | :retract) { crowd.arriving += 1 }
+  }
+
+  for at in reverse 0..crowds.size {
+    child = crowds.value_at(at)
+    is_open = @backlog.at(crowds.key_at(at)).goal_count > 0
+    edit parent = crowds.value_at(child.parent else continue)
+    parent.size += child.size
+    parent.first_free = min(parent.first_free, child.first_free)
+    if is_open {
+      parent.open_children += 1
+      parent.open_descendants += child.open_descendants + 1
+    }
+  }
+
+  crowds
+}
+
+// The occupied contexts and their load times, with nobody counted yet.
+fn Situation.empty_crowds(self) -> Crowds {
+  var crowds = Map<ContextId, Crowd>()
+  for position in @positions {
+    path = @goals.path(position.destination else continue)
+    known = path.partition_point(context => crowds.has(context))
+    var parent: Size? = if known > 0 { crowds.position(path[known - 1]) } else { none }
+    crowds.reserve(path.size - known)
+    for context in path[known..] {
+      crowds[context] = Crowd { parent, load_time: @timings.predict(:load(context), @goals) }
+      parent = crowds.size - 1
     }
 
-    crowds[destination].residents += 1
-    if position.request is some(:load(_) | :retract) { crowds[destination].arriving += 1 }
+    // A load that's running late shows that it's slower than predicted, so nobody hopes to overtake
+    // it by starting the same load.
+    if position.request is some(:load(context)) {
+      edit time = crowds[context].load_time
+      time = max(time, position.elapsed + @time_left(position))
+    }
+  }
+
+  // Each time so far is that of one load.
+  for at in 0..crowds.size {
+    above = crowds.value_at(crowds.value_at(at).parent else continue).load_time
+    crowds.value_at(at).load_time += above
   }
 
   crowds
@@ -166,15 +188,16 @@ fn Situation.openings(self, crowds: Map<ContextId, Crowd>) -> List<Opening> {
       openings.push(Opening { context, goal, wait: @goal_wait(context, crowd), is_contested })
     }
 
-    if branch.open_children.iter().first_where(child => not crowds.has(child)) is some(untouched) {
-      wait = @branch_wait(context, crowd, untouched)
-      openings.push(Opening {
-        context,
-        goal: @backlog.first_goal(untouched),
-        wait,
-        is_contested: false,
-      })
-    }
+    if branch.open_children.size() == crowd.open_children { continue }
+    untouched = branch.open_children.iter().first_where(child => not crowds.has(child))
+      else panic("there are more open children than occupied ones")
+    wait = @branch_wait(context, crowd, untouched)
+    openings.push(Opening {
+      context,
+      goal: @backlog.first_goal(untouched),
+      wait,
+      is_contested: false,
+    })
   }
 
   openings

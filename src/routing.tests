@@ -97,3 +97,34 @@ test "a context that keeps failing to load is left to those that hold it" {
   expect route([trying_b1(1h), idle_at(d)], ["b2"], barred: [a]) is none
   expect route([trying_b1(1h), idle_at(c)], ["b2"], barred: [a]) == (1, "b2")
 }
+
+type ContextNumber = Int where 0 <= it <= 4
+
+test "the crowds agree with a plain count" (
+  destinations: List<ContextNumber>,
+  is_waiting: [Bool; 5],
+) {
+  var backlog = Backlog.new(goals), timings = Timings.new(goals)
+  for number, waits in is_waiting {
+    if not waits { backlog.remove(GoalId(number), goals) }
+    timings.record(:load(ContextId(number)), 1s * (1 << number), goals)
+  }
+
+  positions = destinations.map(number => idle_at(ContextId(number)))
+  situation = Situation { goals, backlog, timings, positions, barred: [], reload_weight: 1 }
+  crowds = situation.crowds()
+  occupied = [root, a, b, c, d].filter(context => positions.any(one => one.held.has(context)))
+  expect crowds.keys().sorted() == occupied
+  for context, crowd in crowds {
+    path = goals.path(context)
+    below = occupied.filter(other => {
+      other != context and goals.path(other).has(context) and backlog.at(other).goal_count > 0
+    })
+
+    expect crowd.load_time == 1s * path.sum(step => 1 << Int(step))
+    expect crowd.size == positions.count(one => one.held.has(context))
+    expect crowd.residents == positions.count(one => one.destination == context)
+    expect crowd.open_descendants == below.size
+    expect crowd.open_children == below.count(other => goals.path(other).size == path.size + 1)
+  }
+}
