@@ -3,6 +3,7 @@
 ## Open questions
 - SPEC.md names no checker, protocol or file format. Both formats here are this project's own, so an existing checker needs a small adapter. Should one checker's language be spoken directly?
 - SPEC.md has three verdicts, and also says that a goal can be blocked. A blocked goal is reported as unknown, with the assumption that blocked it.
+- SPEC.md weighs reloading against idle time, but doesn't say whose. Here a reload has to be worth either the longest that one goal might otherwise wait, or what it takes off the time to finish a whole branch. The first can spend more on reloading than it takes off the run. Should only the run's length count?
 
 ## Rules that must always hold
 1. A goal is tried only under exactly its own assumptions, in order, with none left over from another.
@@ -20,5 +21,6 @@
 - A rejection isn't retried. It blocks the goals that are still waiting beneath the assumption, and leaves alone any that a checker which accepted it has tried or is trying.
 - A start or an assumption that crashes or times out more than `--retries` times in a row is left to the checkers that already have it. If none has it or is loading it, the goals waiting beneath it are unknown.
 - A checker that exits or prints a stray line together with its `ok` has failed that start or assumption. If that comes later, it counts against the next request.
+- Until one of each has been timed, a goal and a start are expected to take 100 ms, and an assumption 1 s. So quicker goals may get more helpers at first than they're worth.
 - Checkers are started only as they're needed. At the end they have one second to exit after their input closes. After a signal or a timeout they're killed at once.
 - A file with no goals prints no verdicts, and exits with 0.

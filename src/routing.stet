@@ -50,7 +50,20 @@ type Crowds = Map<ContextId, Crowd>
 
 // Work that hangs from `context`, and how long it would wait without help. It's contested if
 // there's already a checker on the way for each goal.
-type Opening { context: ContextId, goal: GoalId, wait: Duration, is_contested: Bool }
+type Opening {
+  context: ContextId,
+  goal: GoalId,
+  wait: Duration,
+  is_contested: Bool = false,
+  partnership: Partnership? = none,
+}
+
+// What a helper would share if it stayed with a crowd until all the goals beneath were done.
+type Partnership {
+  partners: Size,
+  wait: Duration,       // until the last of those goals begins, leaving out the loads on the way
+  reloading: Duration,  // those loads, all of which the helper may have to repeat
+}
 
 // What it takes to reach an opening. Less is better, and reloading matters most.
 type Price { reloading: Duration, reloads: Size, retracts: Size }
@@ -91,7 +104,14 @@ fn Situation.is_worthwhile(self, opening: Opening, price: Price) -> Bool {
   reloaded = @goals.path(opening.context).last_items(price.reloads)
   if @barred.any(context => reloaded.has(context)) { return false }
   travel = @travel_time(price)
-  opening.wait - travel > travel * @reload_weight
+  if opening.wait - travel > travel * @reload_weight { return true }
+
+  // On a chain of assumptions the next goal never waits for long, but the last one does. Replaying
+  // a whole chain is too much to spend on a guess, unless reloading is free.
+  partnership = opening.partnership else return false
+  if @reload_weight > 0 and not @timings.has_timed_goal() { return false }
+  saved = (partnership.wait - travel) / (partnership.partners + 1)
+  saved > (travel + partnership.reloading) * @reload_weight
 }
 
 // A request that's overdue is expected to take as long again as it has overrun. So the goals behind
@@ -180,6 +200,7 @@ fn Situation.empty_crowds(self) -> Crowds {
 }
 
 fn Situation.openings(self, crowds: Map<ContextId, Crowd>) -> List<Opening> {
+  busy_count = @positions.count(position => position.request is not none)
   var openings = List<Opening>()
   for context, crowd in crowds {
     branch = @backlog.at(context)
@@ -196,7 +217,7 @@ fn Situation.openings(self, crowds: Map<ContextId, Crowd>) -> List<Opening> {
       context,
       goal: @backlog.first_goal(untouched),
       wait,
-      is_contested: false,
+      partnership: @partnership(context, crowd, busy_count),
     })
   }
 
@@ -215,12 +236,24 @@ fn Situation.goal_wait(self, context: ContextId, crowd: Crowd) -> Duration {
 }
 
 // How long an untouched child may wait to be entered, if its parent's crowd gets no help. The work
-// inside it doesn't count, since a helper would be no quicker at that. Counting it would have every
-// checker replay the whole of a long chain of assumptions.
+// inside it doesn't count, since sharing that takes further reloads, which a partnership weighs.
 fn Situation.branch_wait(self, parent: ContextId, crowd: Crowd, child: ContextId) -> Duration {
   inside = @backlog.at(child)
   work_inside = @work(parent, inside.goal_count, inside.open_descendants + 1)
   crowd.first_free + (@work_left(parent, crowd) - work_inside) / crowd.size
+}
+
+// Checkers that take turns along a chain are strung out above its next context, and aren't in that
+// context's crowd. So the goals beneath are expected to get their share of all the busy checkers.
+fn Situation.partnership(self, context: ContextId, crowd: Crowd, busy_count: Size) -> Partnership {
+  branch = @backlog.at(context)
+  all_goals = @backlog.at(root).goal_count
+  partners = max(crowd.size, (busy_count * branch.goal_count + all_goals / 2) / all_goals)
+  Partnership {
+    partners,
+    wait: crowd.first_free + @timings.typical_goal(context) * (branch.goal_count - 1) / partners,
+    reloading: @timings.typical_load(context) * (branch.open_descendants - crowd.open_descendants),
+  }
 }
 
 fn Situation.work_left(self, context: ContextId, crowd: Crowd) -> Duration {

@@ -55,6 +55,8 @@ pub fn Timings.predict(self, request: Request, goals: Tree) -> Duration {
   }
 }
 
+pub fn Timings.has_timed_goal(self) -> Bool { @samples[root].goals_beneath.count > 0 }
+
 pub fn Timings.typical_goal(self, beneath: ContextId) -> Duration {
   @samples[beneath].goals_beneath.value()
     else @samples[root].goals_beneath.value()

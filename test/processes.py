@@ -44,6 +44,15 @@ for line in sys.stdin:
     print(number, answer, flush=True)
 """
 
+# A statement is the number of seconds that it takes.
+SLEEPING_CHECKER = r"""
+import sys, time
+for line in sys.stdin:
+    number, command, *words = line.split()
+    time.sleep(sum(map(float, words)))
+    print(number, "proved" if command == "try" else "ok", flush=True)
+"""
+
 
 def start(goals, *options, stdout=subprocess.PIPE):
     """Each goal is an act and a list of assumptions."""
@@ -82,6 +91,23 @@ def test_thousands_of_goals_each_get_their_own_assumptions():
         verdict = "unknown" if act == "crash" or "bad" in assumptions else "proved"
         expected.append(f"{verdict} g{number}")
     assert [line.split(":")[0] for line in finish(start(goals, "-j", "6"))] == expected
+
+
+def test_routing_on_a_deep_chain_takes_little_of_the_processor():
+    with open("chain", "w") as file:
+        for depth in range(2000):
+            print(" " * depth + "assume 0.0005", file=file)
+            print(" " * depth + f" goal g{depth}: 0.003", file=file)
+    options = ["--goals", "chain", "--jobs", "16", "--reload-weight", "0"]
+    command = [os.environ["PROGRAM"], *options, sys.executable, "-c", SLEEPING_CHECKER]
+    process = subprocess.Popen(command, stdout=subprocess.DEVNULL)
+
+    # This is the program's own time in user mode, which a busy machine hardly changes.
+    os.waitid(os.P_PID, process.pid, os.WEXITED | os.WNOWAIT)
+    ticks = int(Path("/proc", str(process.pid), "stat").read_text().rsplit(")")[-1].split()[11])
+    seconds = ticks / os.sysconf("SC_CLK_TCK")
+    print(f"{seconds} s of processor time", flush=True)
+    assert process.wait() == 0 and seconds < 3
 
 
 def test_a_timeout_kills_the_whole_tree_and_the_context_is_rebuilt():

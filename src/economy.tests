@@ -1,0 +1,168 @@
+// Checks that several healthy checkers weigh reloading against idle time, on trees of many shapes.
+// The limits come from the work that's in the tree, and not from the router's estimates.
+import ./bench { Record, one_job }
+import ./dispatcher { Policy }
+
+// What NOTES.md says a goal is expected to take until one has been timed.
+const guessed_goal_ms = 100
+
+type Branches = Int where 1 <= it <= 3
+type Length = Int where 1 <= it <= 12
+type GoalCount = Int where 0 <= it <= 2
+type Milliseconds = Int where 1 <= it <= 200
+type SeveralJobs = Int where 2 <= it <= 16
+type Weight = Int where 0 <= it <= 8
+
+// Some chains of assumptions side by side. Each has `goals` at every level, and one more at its
+// end, which is also where the next layer hangs. A comb has each goal under a further assumption.
+data Layer { branches: Branches, length: Length, goals: GoalCount, is_comb: Bool }
+
+type Layers = List<Layer> where 1 <= it.size <= 2
+
+type Workload {
+  load_ms: Int,
+  goal_ms: Int,
+  text: Text = "",
+  assumptions: Int = 0,
+  goals: Int = 0,
+  depth: Int = 0,
+}
+
+fn Workload.assume(edit self, depth: Size) {
+  @assumptions += 1
+  @depth = max(@depth, depth + 1)
+  @text.add("{" ".repeat(depth)}assume a{@assumptions} {@load_ms} ok\n")
+}
+
+fn Workload.add_goal(edit self, depth: Size) {
+  @goals += 1
+  @text.add("{" ".repeat(depth)}goal g{@goals}: g {@goal_ms} proved\n")
+}
+
+fn Workload.add_leaf(edit self, depth: Size, has_own_assumption: Bool) {
+  if has_own_assumption { @assume(depth) }
+  @add_goal(if has_own_assumption { depth + 1 } else { depth })
+}
+
+fn Workload.add_layers(edit self, layers: [Layer], top: Size = 0) {
+  layer = layers.first() else return
+  for _ in 0..layer.branches {
+    for depth in top..top + layer.length {
+      @assume(depth)
+      for _ in 0..layer.goals { @add_leaf(depth + 1, layer.is_comb) }
+    }
+
+    @add_goal(top + layer.length)
+    @add_layers(layers[1..], top + layer.length)
+  }
+}
+
+fn chain(length: Size, load_ms: Int, goal_ms: Int) -> Workload {
+  var workload = Workload { load_ms, goal_ms }
+  for depth in 0..length {
+    workload.assume(depth)
+    workload.add_goal(depth + 1)
+  }
+
+  workload
+}
+
+fn Workload.run(self, jobs: Int, reload_weight: Int) -> Record {
+  run = bench.run(@text, Policy { ..one_job, jobs, reload_weight })
+  expect run.outcomes.all(outcome => outcome is :proved(_))
+  run
+}
+
+fn Workload.reloading_ms(self, run: Record) -> Int { (run.effort.loads - @assumptions) * @load_ms }
+
+test "neither idle time nor reloading is out of proportion to the weight" (
+  layers: Layers,
+  load_ms: Milliseconds,
+  goal_ms: Milliseconds,
+  jobs: SeveralJobs,
+  weight: Weight,
+) {
+  set_time_limit(120s)
+  var workload = Workload { load_ms, goal_ms }
+  workload.add_layers(layers)
+  run = workload.run(jobs, weight)
+
+  // A start and a retraction each take 1 ms. A trip is the farthest that a checker can have to go.
+  all_work = workload.assumptions * (load_ms + 1) + workload.goals * goal_ms
+  trip = 1 + workload.depth * (load_ms + 1)
+
+  // Beyond an even share of the work, a run needs a trip to begin and one to even out at the end.
+  // And each checker may stay idle to save a trip.
+  expect run.took.ms() <= all_work / jobs + goal_ms + 2 * trip + weight * trip * (jobs - 1)
+
+  // Nothing is reloaded if one load outweighs all the work that's expected.
+  prohibitive = (all_work + workload.goals * max(guessed_goal_ms - goal_ms, 0)).ceil_div(load_ms)
+  expect workload.reloading_ms(workload.run(jobs, prohibitive)) == 0
+}
+
+type LeafCount = Int where 1 <= it <= 60
+
+test "a shared beginning is reloaded only as often as the work beneath it is worth" (
+  length: Length,
+  leaves: LeafCount,
+  has_own_assumptions: Bool,
+  load_ms: Milliseconds,
+  goal_ms: Milliseconds,
+  jobs: SeveralJobs,
+  weight: Weight,
+) {
+  var workload = Workload { load_ms, goal_ms }
+  for depth in 0..length { workload.assume(depth) }
+  for _ in 0..leaves { workload.add_leaf(length, has_own_assumptions) }
+
+  // Before the last helper came, a goal could wait for one leaf and then a share of the rest.
+  run = workload.run(jobs, weight)
+  helpers = workload.reloading_ms(run) / (length * load_ms)
+  leaf_ms = max(goal_ms, guessed_goal_ms) + if has_own_assumptions { load_ms + 1 } else { 0 }
+  expect helpers == 0 or weight * length * load_ms <= leaf_ms + leaves * leaf_ms / helpers
+}
+
+test "with weight 0, every checker takes its share of a chain's goals" (
+  load_ms: Milliseconds,
+  goal_ms: Milliseconds,
+  jobs: SeveralJobs,
+) {
+  set_time_limit(120s)
+  took = chain(32, load_ms, goal_ms).run(jobs, 0).took
+  expect took.ms() <= 1 + 32 * load_ms + 32.ceil_div(jobs) * goal_ms
+}
+
+test "a long chain gets about as many checkers as its goals are worth" {
+  set_time_limit(120s)
+  (load_ms, goal_ms) = each((6, 1), (2, 2), (1, 3), (1, 6), (1, 30), (300, 100), (20, 120))
+  jobs = each(2, 4, 16)
+  weight = each(0, 1, 4)
+  length = 150
+  workload = chain(length, load_ms, goal_ms)
+  run = workload.run(jobs, weight)
+
+  // If the first guess is too high, each helper may be sent for one goal before any has been timed,
+  // and the others may wait for it rather than repeat its loads.
+  misled_ms = if goal_ms < guessed_goal_ms { jobs * (jobs - 1) / 2 * load_ms } else { 0 }
+
+  // Waiting costs no more than having any fixed team load the whole chain and split its goals.
+  for helpers in 0..jobs {
+    team_cost = length * load_ms * (1 + weight * helpers) + length.ceil_div(helpers + 1) * goal_ms
+    expect run.took.ms() <= 1 + team_cost + misled_ms
+  }
+
+  // With n checkers the last goal waits for 1/n of the goals, which is the most that another can
+  // save it. So all the helpers together may reload for as long as the goals take, by weight.
+  expect weight * (workload.reloading_ms(run) - misled_ms) <= length * goal_ms
+}
+
+test "a slow chain isn't replayed on a guess about its goals" {
+  var workload = Workload { load_ms: 30, goal_ms: 5 }
+  for depth in 0..60 {
+    workload.assume(depth)
+    if depth < 30 { continue }
+    for _ in 0..3 { workload.add_goal(depth + 1) }
+  }
+
+  expect workload.reloading_ms(workload.run(4, 1)) == 0
+}
