@@ -28,6 +28,21 @@ pub type Tree {
     every step in context.path { Int(step) < @contexts.size }
   }
 
+  // A path runs from the root to its own context, and each step after the root has an assumption.
+  claim @contexts.size > 0 and @contexts[root].path == [root]
+  claim every id: ContextId, context in @contexts {
+    context.path.first() == root
+      and context.path.last() == id
+      and not context.path[1..].has(root)
+      and (context.assumption is none) == (id == root)
+  }
+
+  // `children` finds just the context that adds a statement to a parent, and leaves none out.
+  claim every (parent, statement), child in @children { @adds(child, parent, statement) }
+  claim every child: ContextId, parent: ContextId, statement: Text {
+    if @adds(child, parent, statement) { @children.get((parent, statement)) == child }
+  }
+
   // `beneath` has all the goals whose paths go through a context, and no others.
   claim every context: ContextId, goal: GoalId {
     if Int(context) < @contexts.size {
@@ -38,7 +53,34 @@ pub type Tree {
 
 pub const root = ContextId(0)
 
+// Whether `child` is `parent` with `statement` assumed last.
+spec fn Tree.adds(self, child: ContextId, parent: ContextId, statement: Text) -> Bool {
+  Int(child) < @contexts.size
+    and Int(parent) < @contexts.size
+    and @contexts[child].path == @contexts[parent].path + [child]
+    and @statement(child) == statement
+}
+
+spec fn Tree.statement(self, context: ContextId) -> Text? {
+  if Int(context) < @contexts.size and @contexts[context].assumption is some(assumption) {
+    assumption.statement
+  } else {
+    none
+  }
+}
+
+// What a checker that holds `context` has assumed, in order. The root's step assumes nothing.
+spec fn Tree.statements(self, context: ContextId) -> [Text?] {
+  if Int(context) < @contexts.size {
+    @contexts[context].path.map(step => @statement(step))
+  } else {
+    []
+  }
+}
+
 pub fn Tree.new() -> Tree {
+  claim result.goals.is_empty() and result.statements(root) == [none]
+
   top = Context { assumption: none, path: [root], beneath: [] }
   Tree { contexts: [top], goals: [], children: Map() }
 }
@@ -46,6 +88,20 @@ pub fn Tree.new() -> Tree {
 // Returns the context that adds `assumption` to `parent`, which is new unless the same statement
 // was already assumed there.
 pub fn Tree.assume(edit self, parent: ContextId, assumption: Assumption) -> ContextId {
+  claim @statements(result) == (old self).statements(parent) + [assumption.statement]
+
+  // No earlier goal or context gets other assumptions.
+  claim @goals == old @goals
+  claim every id: ContextId, context in old @contexts {
+    @path(id) == context.path and @statements(id) == (old self).statements(id)
+  }
+
+  // The beginning is shared, and so is the whole list if it was there already.
+  claim @path(result) == (old self).path(parent) + [result]
+  claim every known: ContextId {
+    if (old self).adds(known, parent, assumption.statement) { result == known }
+  }
+
   key: (ContextId, Text) = (parent, assumption.statement)
   if @children.get(key) is some(known) { return known }
 
@@ -56,6 +112,11 @@ pub fn Tree.assume(edit self, parent: ContextId, assumption: Assumption) -> Cont
 }
 
 pub fn Tree.add_goal(edit self, goal: Goal) {
+  claim @goals == old @goals + [goal] and @contexts.size == old @contexts.size
+  claim every other: ContextId, context in old @contexts {
+    @path(other) == context.path and @contexts[other].assumption == context.assumption
+  }
+
   id = GoalId(@goals.size)
   path = copy @contexts[goal.context].path
   for done, context in path {
