@@ -1,31 +1,75 @@
 // An index of the waiting goals, so that finding work never takes a search of the whole tree.
-import sorted { SortedSet }
-import ./tree { ContextId, GoalId, Tree }
+import sorted { SortedMap, SortedSet }
+import ./tree { ContextId, GoalId, Tree, root }
 
 // What's waiting at one context and beneath it. A context is open while any goal waits there.
 pub data Branch {
-  own_goals: SortedSet<GoalId> = SortedSet.new(),
+  own_goals: SortedMap<GoalId, ()> = SortedMap.new(),  // a proof can't see into a SortedSet
   open_children: SortedSet<ContextId> = SortedSet.new(),
   goal_count: Size = 0,
   open_descendants: Size = 0,
 }
 
+pub fn Branch.first_own_goal(self) -> GoalId? { @own_goals.first()?.key }
+
 pub type Backlog { branches: SideTable<ContextId, Branch> }
+  claim @branches.items.size > 0
+  claim every branch in @branches.items { branch.own_goals.is_valid() }
+
+// Whether this is an index of `goals`, with each goal listed only at its own context.
+pub spec fn Backlog.fits(self, goals: Tree) -> Bool {
+  @branches.items.size == goals.contexts.size and every context: ContextId, goal: GoalId {
+    if @lists(context, goal) {
+      Int(goal) < goals.goals.size and goals.goals[goal].context == context
+    }
+  }
+}
+
+pub spec fn Backlog.lists(self, context: ContextId, goal: GoalId) -> Bool {
+  Int(context) < @branches.items.size and @branches[context].own_goals.has(goal)
+}
+
+pub spec fn Backlog.has(self, goal: GoalId, goals: Tree) -> Bool {
+  Int(goal) < goals.goals.size and @lists(goals.goals[goal].context, goal)
+}
+
+pub fn Backlog.empty(goals: Tree) -> Backlog {
+  claim result.fits(goals) and result.goal_count() == 0
+  claim every goal: GoalId { not result.has(goal, goals) }
+
+  Backlog { branches: SideTable.filled_by(goals.contexts, _ => Branch {}) }
+}
 
 // Every goal starts out waiting.
 pub fn Backlog.new(goals: Tree) -> Backlog {
-  var backlog = Backlog { branches: SideTable.filled_by(goals.contexts, _ => Branch {}) }
+  claim result.fits(goals) and result.goal_count() == goals.goals.size
+  claim every goal: GoalId { result.has(goal, goals) == (Int(goal) < goals.goals.size) }
+
+  var backlog = Backlog.empty(goals)
   for goal: GoalId, _ in goals.goals { backlog.add(goal, goals) }
   backlog
 }
 
 pub fn Backlog.at(self, context: ContextId) -> read Branch { @branches[context] }
 
+pub fn Backlog.goal_count(self) -> Size { @at(root).goal_count }
+
 pub fn Backlog.add(edit self, goal: GoalId, goals: Tree) {
-  if not @branches[goals.goals[goal].context].own_goals.add(goal) { return }
+  proved require @fits(goals)
+  claim @fits(goals)
+  claim every other: GoalId {
+    @has(other, goals) == (other == goal or (old self).has(other, goals))
+  }
+
+  claim @goal_count() == (old self).goal_count() + if (old self).has(goal, goals) { 0 } else { 1 }
+
+  if @branches[goals.goals[goal].context].own_goals.put(goal, ()) is not none { return }
   path = goals.needs(goal)
   var opened = 0
   for depth, context in reverse path {
+    invariant @branches[root].goal_count == (old self).goal_count() + if depth == 0 { 1 } else { 0 }
+
+    prove (context == root) == (depth == 0)
     @branches[context].open_descendants += opened
     @branches[context].goal_count += 1
     if @branches[context].goal_count == 1 and depth > 0 {
@@ -37,10 +81,21 @@ pub fn Backlog.add(edit self, goal: GoalId, goals: Tree) {
 
 // Does nothing if the goal isn't waiting.
 pub fn Backlog.remove(edit self, goal: GoalId, goals: Tree) {
-  if not @branches[goals.goals[goal].context].own_goals.remove(goal) { return }
+  proved require @fits(goals)
+  claim @fits(goals)
+  claim every other: GoalId {
+    @has(other, goals) == (other != goal and (old self).has(other, goals))
+  }
+
+  claim @goal_count() == (old self).goal_count() - if (old self).has(goal, goals) { 1 } else { 0 }
+
+  if @branches[goals.goals[goal].context].own_goals.remove(goal) is none { return }
   path = goals.needs(goal)
   var closed = 0
   for depth, context in reverse path {
+    invariant @branches[root].goal_count == (old self).goal_count() - if depth == 0 { 1 } else { 0 }
+
+    prove (context == root) == (depth == 0)
     @branches[context].open_descendants -= closed
     @branches[context].goal_count -= 1
     if @branches[context].goal_count == 0 and depth > 0 {
@@ -54,7 +109,7 @@ pub fn Backlog.remove(edit self, goal: GoalId, goals: Tree) {
 pub fn Backlog.first_goal(self, open: ContextId) -> GoalId {
   var context = open
   loop {
-    if @at(context).own_goals.first() is some(goal) { return goal }
+    if @at(context).first_own_goal() is some(goal) { return goal }
     context = @at(context).open_children.first() else panic("an open context leads to a goal")
   }
 }

@@ -2,7 +2,7 @@
 // knows nothing about processes or clocks, and `now` is always the time since the run began.
 import printf
 import ./backlog { Backlog }
-import ./ledger { Fault, Ledger, Obstacle }
+import ./ledger { Fault, Ledger, Obstacle, State }
 import ./protocol
 import ./routing { Position, ReloadWeight, Situation }
 import ./session { Session }
@@ -54,6 +54,34 @@ pub type Dispatcher {
   goal_faults: Map<GoalId, Int> = Map(),
   load_faults: Map<ContextId, Int> = Map(),  // since the context last loaded
 }
+  claim @ledger.states.size == @goals.goals.size
+  claim indexes_waiting(@backlog, @ledger.states, @goals)
+
+  // A goal is running just while one checker is trying it, and that checker holds its assumptions.
+  claim every goal: GoalId {
+    @slots.count(slot => slot.is_trying(goal))
+      == if @ledger.states.get(Int(goal)) is some(:running) { 1 } else { 0 }
+  }
+  claim every slot in @slots {
+    if slot is :running(checker) and checker.session.pending is some(:attempt(goal)) {
+      Int(goal) < @goals.goals.size and checker.session.held == @goals.needs(goal)
+    }
+  }
+
+  claim every method { identical(@goals, old @goals) }
+
+// The backlog has exactly the goals that the ledger says are waiting.
+spec fn indexes_waiting(backlog: Backlog, states: [State], goals: Tree) -> Bool {
+  backlog.fits(goals)
+    and backlog.goal_count() == states.count(state => state is :waiting)
+    and every goal: GoalId {
+      backlog.has(goal, goals) == (states.get(Int(goal)) is some(:waiting))
+    }
+}
+
+spec fn Slot.is_trying(self, goal: GoalId) -> Bool {
+  self is :running(checker) and checker.session.pending == :attempt(goal)
+}
 
 // How often an idle checker reconsiders, since the others' requests become overdue as time passes.
 const rethink_interval = 20ms
@@ -70,7 +98,15 @@ pub fn Dispatcher.new(take goals: Tree, policy: Policy) -> Dispatcher {
 }
 
 pub fn Dispatcher.is_finished(self) -> Bool {
-  @backlog.at(root).goal_count == 0
+  claim result == @ledger.states.all(state => state is :settled(_))
+
+  prove every at, state in @ledger.states {
+    if state is :running { @slots.any(slot => slot.is_trying(GoalId(at))) }
+  } by {
+    prove @slots.count(slot => slot.is_trying(GoalId(at))) == 1
+  }
+
+  @backlog.goal_count() == 0
     and not @slots.any(
       slot => slot is :running(checker) and checker.session.pending is some(:attempt(_))
     )
@@ -94,7 +130,7 @@ pub fn Dispatcher.patience(self, now: Duration) -> Duration {
   for slot: SlotId, state in @slots {
     if @deadline(slot) is some(deadline) {
       patience = min(patience, deadline - now)
-    } else if state is not :dying and @backlog.at(root).goal_count > 0 {
+    } else if state is not :dying and @backlog.goal_count() > 0 {
       patience = min(patience, rethink_interval)
     }
   }
@@ -104,15 +140,16 @@ pub fn Dispatcher.patience(self, now: Duration) -> Duration {
 
 // Takes one whole line that a checker printed.
 pub fn Dispatcher.hear(edit self, slot: SlotId, line: Str, now: Duration) {
-  if @slots[slot] is not :running(_) or protocol.is_comment(line) { return }
-  (some(request), some(reply)) = (@checker(slot).session.pending, protocol.parse_reply(line))
-    else return @kill_for_saying(slot, line)
+  :running(checker) = edit @slots[slot] else return
+  if protocol.is_comment(line) { return }
+  (some(request), some(reply)) =
+    (checker.session.pending, protocol.parse_reply(line)) else return @kill_for_saying(slot, line)
 
-  took = now - @checker(slot).asked_at
-  match @checker(slot).session.hear(reply) {
+  took = now - checker.asked_at
+  match checker.session.hear(reply) {
     :loaded(context) => {
       earlier_faults = @load_faults.swap_remove(context) else 0
-      @checker(slot).just_loaded = Loaded { context, earlier_faults }
+      checker.just_loaded = Loaded { context, earlier_faults }
     }
     :rejected(context) => @block(context, :rejected(reply.note))
     :retracted => {}
@@ -127,15 +164,17 @@ pub fn Dispatcher.hear(edit self, slot: SlotId, line: Str, now: Duration) {
 
 // Notes that a slot's process is gone, or never started. `how` finishes "the checker ...".
 pub fn Dispatcher.note_end(edit self, slot: SlotId, how: Str) {
-  if replace(edit @slots[slot], :vacant) is :running(lost) { @recover(lost, :ended(how)) }
+  if @slots[slot] is :running(_) { @recover(slot, :ended(how)) }
+  @slots[slot] = :vacant
 }
 
-// Ends the run early. Nothing may be planned or heard afterward.
-pub fn Dispatcher.interrupt(edit self) { @ledger.interrupt() }
+// Ends the run early, once every process is gone.
+pub fn Dispatcher.interrupt(edit self) {
+  claim @ledger.states.all(state => state is :settled(_))
 
-fn Dispatcher.checker(self, slot: SlotId) -> edit Checker {
-  :running(checker) = edit @slots[slot] else panic("only a running checker is asked or heard")
-  checker
+  @ledger.interrupt()
+  @backlog = Backlog.empty(@goals)
+  @slots = List.filled(@slots.size, Slot.vacant)
 }
 
 fn Dispatcher.deadline(self, slot: SlotId) -> Duration? {
@@ -151,7 +190,7 @@ fn Dispatcher.keep_course(edit self, slot: SlotId, now: Duration) {
   :running(checker) = edit @slots[slot] else return
   if checker.session.pending is not none { return }
   checker.just_loaded = none
-  if @backlog.at(checker.destination).own_goals.first() is some(goal) {
+  if @backlog.at(checker.destination).first_own_goal() is some(goal) {
     @step_toward(slot, goal, now)
   } else {
     top = checker.session.held.last() else panic("an idle checker holds at least the root")
@@ -218,14 +257,16 @@ fn Dispatcher.kill_for_saying(edit self, slot: SlotId, line: Str) {
 }
 
 fn Dispatcher.kill(edit self, slot: SlotId, fault: Fault) {
-  :running(lost) = replace(edit @slots[slot], :dying) else panic("only a running checker is killed")
   @orders.push(:kill(slot))
-  @recover(lost, fault)
+  @recover(slot, fault)
 }
 
 // Blames a checker's loss on what it was doing. Its replacement is routed like any new checker,
 // which rebuilds as much of the context as the remaining goals need.
-fn Dispatcher.recover(edit self, lost: Checker, fault: Fault) {
+fn Dispatcher.recover(edit self, slot: SlotId, fault: Fault) {
+  claim @slots.size == old @slots.size and @slots[slot] is :dying
+
+  :running(lost) = replace(edit @slots[slot], :dying) else panic("only a running checker is lost")
   @effort.losses += 1
   match lost.session.pending {
     some(:attempt(goal)) => {
@@ -268,7 +309,23 @@ fn Dispatcher.is_held_or_loading(self, context: ContextId) -> Bool {
 }
 
 fn Dispatcher.block(edit self, context: ContextId, obstacle: Obstacle) {
+  // The backlog follows the ledger a goal at a time. `indexed` is how far it has got.
+  spec before = @ledger.states
+  spec var indexed = before[..]
   @ledger.block(context, obstacle, @goals)
-  for goal in @goals.contexts[context].beneath { @backlog.remove(goal, @goals) }
+  beneath = @goals.contexts[context].beneath
+  for done, goal in beneath {
+    invariant indexed.size == before.size and indexes_waiting(@backlog, indexed, @goals)
+    invariant every other: GoalId, _ in @goals.goals {
+      indexed[Int(other)]
+        == if beneath[..done].has(other) { @ledger.state(other) } else { before[Int(other)] }
+    }
+
+    @backlog.remove(goal, @goals)
+    spec indexed = indexed.with_item_at(Int(goal), @ledger.state(goal))
+  }
+
+  prove every at in 0..indexed.size { indexed[at] == @ledger.state(GoalId(at)) }
+  prove indexed == @ledger.states
   _ = @load_faults.swap_remove(context)
 }

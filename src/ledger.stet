@@ -34,12 +34,14 @@ pub fn Ledger.begin(edit self, goal: GoalId) {
 
 pub fn Ledger.put_back(edit self, goal: GoalId) {
   require @state(goal) is :running
+  proved require @states.get(Int(goal)) is some(:running)
 
   @states[Int(goal)] = :waiting
 }
 
 pub fn Ledger.settle(edit self, goal: GoalId, take outcome: Outcome) {
   require @state(goal) is :running
+  proved require @states.get(Int(goal)) is some(:running)
 
   @states[Int(goal)] = :settled(outcome)
 }

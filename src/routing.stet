@@ -72,7 +72,7 @@ Price is Ordered
 
 // Returns the cheapest move that's worth making, if there is one.
 pub fn Situation.best_assignment(self) -> Assignment? {
-  if @backlog.at(root).goal_count == 0 { return none }
+  if @backlog.goal_count() == 0 { return none }
   first_idle = try @positions.find_where(position => position.request is none)
   if @positions.all(position => position.destination is none) {
     return Assignment { position: first_idle, goal: @backlog.first_goal(root) }
@@ -204,8 +204,8 @@ fn Situation.openings(self, crowds: Map<ContextId, Crowd>) -> List<Opening> {
   var openings = List<Opening>()
   for context, crowd in crowds {
     branch = @backlog.at(context)
-    if branch.own_goals.first() is some(goal) {
-      is_contested = branch.own_goals.size() <= crowd.arriving
+    if branch.first_own_goal() is some(goal) {
+      is_contested = branch.own_goals.size <= crowd.arriving
       openings.push(Opening { context, goal, wait: @goal_wait(context, crowd), is_contested })
     }
 
@@ -231,7 +231,7 @@ fn Situation.goal_wait(self, context: ContextId, crowd: Crowd) -> Duration {
     return crowd.first_free + @work_left(context, crowd) / crowd.size
   }
 
-  queued = max(@backlog.at(context).own_goals.size() - crowd.residents, 0)
+  queued = max(@backlog.at(context).own_goals.size - crowd.residents, 0)
   crowd.first_free + @timings.typical_goal(context) * queued / crowd.residents
 }
 
@@ -247,7 +247,7 @@ fn Situation.branch_wait(self, parent: ContextId, crowd: Crowd, child: ContextId
 // context's crowd. So the goals beneath are expected to get their share of all the busy checkers.
 fn Situation.partnership(self, context: ContextId, crowd: Crowd, busy_count: Size) -> Partnership {
   branch = @backlog.at(context)
-  all_goals = @backlog.at(root).goal_count
+  all_goals = @backlog.goal_count()
   partners = max(crowd.size, (busy_count * branch.goal_count + all_goals / 2) / all_goals)
   Partnership {
     partners,

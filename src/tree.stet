@@ -23,6 +23,7 @@ pub type Tree {
   pub readonly goals: List<Goal>,
   children: Map<(ContextId, Text), ContextId>,
 }
+  claim @goals.size <= 1 << 32  // Each goal has an id.
   claim every goal in @goals { Int(goal.context) < @contexts.size }
   claim every context in @contexts {
     every step in context.path { Int(step) < @contexts.size }
