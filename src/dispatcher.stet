@@ -2,8 +2,8 @@
 // knows nothing about processes or clocks, and `now` is always the time since the run began.
 import printf
 import ./backlog { Backlog }
-import ./ledger { Fault, Ledger, Obstacle, State }
-import ./protocol
+import ./ledger { Fault, Ledger, Obstacle, Outcome, State }
+import ./protocol { Reply, Request }
 import ./routing { Position, ReloadWeight, Situation }
 import ./session { Session }
 import ./timings { Timings }
@@ -68,7 +68,36 @@ pub type Dispatcher {
     }
   }
 
-  claim every method { identical(@goals, old @goals) }
+  claim every slot in @slots {
+    if slot is :running(checker) and checker.just_loaded is some(loaded) {
+      checker.session.pending is none and checker.session.held.last() == loaded.context
+    }
+  }
+
+  // A goal is never blocked by an assumption that isn't one of its own.
+  claim every goal: GoalId, _ in @goals.goals {
+    if @state(goal) is some(:settled(:blocked(context, _))) { @goals.needs(goal).has(context) }
+  }
+
+  claim every method {
+    identical(@goals, old @goals) and @policy == old @policy and @slots.size == old @slots.size
+  }
+
+  // An outcome never changes.
+  claim every method {
+    every goal: GoalId {
+      if (old self).state(goal) is some(:settled(_)) { @state(goal) == (old self).state(goal) }
+    }
+  }
+
+  // Nothing but a line from a checker makes a proof or a refutation.
+  claim every method except [hear] {
+    every goal: GoalId {
+      if @state(goal) is some(:settled(:proved(_) | :refuted(_))) {
+        @state(goal) == (old self).state(goal)
+      }
+    }
+  }
 
 // The backlog has exactly the goals that the ledger says are waiting.
 spec fn indexes_waiting(backlog: Backlog, states: [State], goals: Tree) -> Bool {
@@ -81,6 +110,94 @@ spec fn indexes_waiting(backlog: Backlog, states: [State], goals: Tree) -> Bool 
 
 spec fn Slot.is_trying(self, goal: GoalId) -> Bool {
   self is :running(checker) and checker.session.pending == :attempt(goal)
+}
+
+spec fn Dispatcher.state(self, goal: GoalId) -> State? { @ledger.states.get(Int(goal)) }
+
+spec fn Dispatcher.is_waiting_beneath(self, goal: GoalId, context: ContextId) -> Bool {
+  @state(goal) is some(:waiting) and @goals.needs(goal).has(context)
+}
+
+// The request that this checker's loss would be put down to.
+spec fn Slot.suspect(self) -> Request? {
+  :running(checker) = self else return none
+  if checker.just_loaded is some(loaded) { :load(loaded.context) } else { checker.session.pending }
+}
+
+// What the loss of a checker may do. The goal that it was trying waits again or gets the fault, and
+// those that wait beneath what it was loading may be blocked by the fault. No other goal changes.
+spec fn Dispatcher.follows_loss(self, before: Dispatcher, lost: Slot, fault: Fault) -> Bool {
+  every goal: GoalId {
+    match lost.suspect() {
+      some(:attempt(tried)) if tried == goal => {
+        @state(goal) == :settled(:fault(fault))
+          or (@state(goal) == :waiting and fault is not :timed_out)
+      }
+      some(:load(context)) if before.is_waiting_beneath(goal, context) => {
+        @state(goal) == :settled(:blocked(context, :fault(fault))) or @state(goal) == :waiting
+      }
+      else => @state(goal) == before.state(goal)
+    }
+  }
+}
+
+// What a reply with the right number does. One of the wrong kind loses the checker with `fault`.
+spec fn Dispatcher.follows_reply(
+  self,
+  before: Dispatcher,
+  asked: Checker,
+  reply: Reply,
+  fault: Fault,
+) -> Bool {
+  match (asked.session.pending, reply.answer) {
+    (some(:attempt(goal)), :proved) => @settles_only(before, goal, :proved(reply.note))
+    (some(:attempt(goal)), :refuted) => @settles_only(before, goal, :refuted(reply.note))
+    (some(:attempt(goal)), :unknown) => @settles_only(before, goal, :gave_up(reply.note))
+    (some(:load(context)), :rejected) if context != root =>
+      @blocks_only(before, context, :rejected(reply.note))
+    (some(:load(_) | :retract), :ok) => @ledger == before.ledger
+    else => @follows_loss(before, :running(asked), fault)
+  }
+}
+
+// If the goal has a new outcome, then that's a timeout, of a request that really ran out of time.
+spec fn Dispatcher.follows_timeouts(self, before: Dispatcher, goal: GoalId, now: Duration) -> Bool {
+  @state(goal) == before.state(goal) or match @state(goal) {
+    some(:settled(:fault(:timed_out))) =>
+      before.is_overdue(:attempt(goal), before.policy.goal_timeout, now)
+    some(:settled(:blocked(context, :fault(:timed_out)))) =>
+      before.is_overdue(:load(context), before.policy.load_timeout, now)
+    some(:settled(_)) => false
+    else => true
+  }
+}
+
+spec fn Dispatcher.is_overdue(self, request: Request, limit: Duration, now: Duration) -> Bool {
+  any slot in @slots {
+    slot is :running(checker)
+      and checker.session.pending == request
+      and now >= checker.asked_at + limit
+  }
+}
+
+spec fn Dispatcher.settles_only(self, before: Dispatcher, tried: GoalId, outcome: Outcome) -> Bool {
+  @state(tried) == :settled(outcome)
+    and every goal: GoalId { goal == tried or @state(goal) == before.state(goal) }
+}
+
+spec fn Dispatcher.blocks_only(
+  self,
+  before: Dispatcher,
+  context: ContextId,
+  obstacle: Obstacle,
+) -> Bool {
+  every goal: GoalId {
+    if before.is_waiting_beneath(goal, context) {
+      @state(goal) == :settled(:blocked(context, obstacle))
+    } else {
+      @state(goal) == before.state(goal)
+    }
+  }
 }
 
 // How often an idle checker reconsiders, since the others' requests become overdue as time passes.
@@ -114,11 +231,9 @@ pub fn Dispatcher.is_finished(self) -> Bool {
 
 // Enforces the time limits, finds work for the idle checkers, and returns what has to be done.
 pub fn Dispatcher.plan(edit self, now: Duration) -> List<Order> {
-  for index in 0..@slots.size {
-    slot = SlotId(index)
-    if @deadline(slot) is some(deadline) and now >= deadline { @kill(slot, :timed_out) }
-  }
+  claim every goal: GoalId { @follows_timeouts(old self, goal, now) }
 
+  @enforce_limits(now)
   for index in 0..@slots.size { @keep_course(SlotId(index), now) }
   while @best_move(now) is some((slot, goal)) { @step_toward(slot, goal, now) }
   replace(edit @orders, [])
@@ -140,10 +255,20 @@ pub fn Dispatcher.patience(self, now: Duration) -> Duration {
 
 // Takes one whole line that a checker printed.
 pub fn Dispatcher.hear(edit self, slot: SlotId, line: Str, now: Duration) {
+  claim if (old @slots)[Int(slot)] is :running(asked) and not protocol.is_comment(line) {
+    if protocol.parse_reply(line) is some(said) and said.number == asked.session.last_number {
+      @follows_reply(old self, asked, said, stray(line))
+    } else {
+      @follows_loss(old self, :running(asked), stray(line))
+    }
+  } else {
+    @ledger == old @ledger
+  }
+
   :running(checker) = edit @slots[slot] else return
   if protocol.is_comment(line) { return }
   (some(request), some(reply)) =
-    (checker.session.pending, protocol.parse_reply(line)) else return @kill_for_saying(slot, line)
+    (checker.session.pending, protocol.parse_reply(line)) else return @kill(slot, stray(line))
 
   took = now - checker.asked_at
   match checker.session.hear(reply) {
@@ -156,7 +281,7 @@ pub fn Dispatcher.hear(edit self, slot: SlotId, line: Str, now: Duration) {
     :proved(goal) => @ledger.settle(goal, :proved(reply.note))
     :refuted(goal) => @ledger.settle(goal, :refuted(reply.note))
     :gave_up(goal) => @ledger.settle(goal, :gave_up(reply.note))
-    :off_protocol => return @kill_for_saying(slot, line)
+    :off_protocol => return @kill(slot, stray(line))
   }
 
   @timings.record(request, took, @goals)
@@ -164,6 +289,8 @@ pub fn Dispatcher.hear(edit self, slot: SlotId, line: Str, now: Duration) {
 
 // Notes that a slot's process is gone, or never started. `how` finishes "the checker ...".
 pub fn Dispatcher.note_end(edit self, slot: SlotId, how: Str) {
+  claim @follows_loss(old self, (old @slots)[Int(slot)], :ended(how))
+
   if @slots[slot] is :running(_) { @recover(slot, :ended(how)) }
   @slots[slot] = :vacant
 }
@@ -175,6 +302,18 @@ pub fn Dispatcher.interrupt(edit self) {
   @ledger.interrupt()
   @backlog = Backlog.empty(@goals)
   @slots = List.filled(@slots.size, Slot.vacant)
+}
+
+fn Dispatcher.enforce_limits(edit self, now: Duration) {
+  claim every goal: GoalId { @follows_timeouts(old self, goal, now) }
+
+  for index in 0..@slots.size {
+    invariant every later in index..@slots.size { @slots[later] == (old @slots)[later] }
+    invariant every goal: GoalId { @follows_timeouts(old self, goal, now) }
+
+    slot = SlotId(index)
+    if @deadline(slot) is some(deadline) and now >= deadline { @kill(slot, :timed_out) }
+  }
 }
 
 fn Dispatcher.deadline(self, slot: SlotId) -> Duration? {
@@ -189,12 +328,12 @@ fn Dispatcher.deadline(self, slot: SlotId) -> Duration? {
 fn Dispatcher.keep_course(edit self, slot: SlotId, now: Duration) {
   :running(checker) = edit @slots[slot] else return
   if checker.session.pending is not none { return }
-  checker.just_loaded = none
   if @backlog.at(checker.destination).first_own_goal() is some(goal) {
     @step_toward(slot, goal, now)
   } else {
     top = checker.session.held.last() else panic("an idle checker holds at least the root")
     checker.destination = top
+    checker.just_loaded = none
   }
 }
 
@@ -231,6 +370,10 @@ fn Dispatcher.best_move(self, now: Duration) -> (SlotId, GoalId)? {
 
 // A goal isn't reserved until it's tried, so whoever reaches its context first gets it.
 fn Dispatcher.step_toward(edit self, slot: SlotId, goal: GoalId, now: Duration) {
+  claim every other: GoalId {
+    @state(other) == (old self).state(other) or @state(other) == :running
+  }
+
   destination = @goals.goals[goal].context
   if @slots[slot] is :vacant {
     @slots[slot] = :running(Checker { session: Session.new(), destination, asked_at: now })
@@ -240,6 +383,7 @@ fn Dispatcher.step_toward(edit self, slot: SlotId, goal: GoalId, now: Duration) 
   :running(checker) = edit @slots[slot] else panic("a dying checker isn't given work")
   checker.destination = destination
   checker.asked_at = now
+  checker.just_loaded = none
   @orders.push(:send(slot, checker.session.step_toward(goal, @goals)))
   request = checker.session.pending else panic("a step makes a request")
   match request {
@@ -252,9 +396,7 @@ fn Dispatcher.step_toward(edit self, slot: SlotId, goal: GoalId, now: Duration) 
   }
 }
 
-fn Dispatcher.kill_for_saying(edit self, slot: SlotId, line: Str) {
-  @kill(slot, :off_protocol(printf.replace_control_chars(line)))
-}
+fn stray(line: Str) -> Fault { :off_protocol(printf.replace_control_chars(line)) }
 
 fn Dispatcher.kill(edit self, slot: SlotId, fault: Fault) {
   @orders.push(:kill(slot))
@@ -264,13 +406,21 @@ fn Dispatcher.kill(edit self, slot: SlotId, fault: Fault) {
 // Blames a checker's loss on what it was doing. Its replacement is routed like any new checker,
 // which rebuilds as much of the context as the remaining goals need.
 fn Dispatcher.recover(edit self, slot: SlotId, fault: Fault) {
-  claim @slots.size == old @slots.size and @slots[slot] is :dying
+  claim @slots == (old @slots).with_item_at(Int(slot), :dying)
+  claim @follows_loss(old self, (old @slots)[Int(slot)], fault)
+
+  // A goal is retried as often as the policy allows, unless it timed out.
+  claim if (old @slots)[Int(slot)].suspect() is some(:attempt(goal)) {
+    earlier = (old @goal_faults).get(goal) else 0
+    @goal_faults.get(goal) == earlier + 1
+      and (@state(goal) == :waiting) == (fault is not :timed_out and earlier < @policy.retries)
+  }
 
   :running(lost) = replace(edit @slots[slot], :dying) else panic("only a running checker is lost")
   @effort.losses += 1
   match lost.session.pending {
     some(:attempt(goal)) => {
-      @goal_faults.increment(goal)
+      @goal_faults.get_or_insert(goal, 0) += 1
       if fault is :timed_out or @goal_faults[goal] > @policy.retries {
         @ledger.settle(goal, :fault(fault))
       } else {
@@ -291,7 +441,15 @@ fn Dispatcher.recover(edit self, slot: SlotId, fault: Fault) {
 }
 
 fn Dispatcher.blame_load(edit self, context: ContextId, fault: Fault) {
-  @load_faults.increment(context)
+  // Goals are given up on just when the retries are spent, and no other checker could take them.
+  claim if ((old @load_faults).get(context) else 0) >= @policy.retries
+      and not (old self).is_held_or_loading(context) {
+    @blocks_only(old self, context, :fault(fault))
+  } else {
+    @ledger == old @ledger
+  }
+
+  @load_faults.get_or_insert(context, 0) += 1
   if @is_out_of_retries(context) and not @is_held_or_loading(context) {
     @block(context, :fault(fault))
   }
@@ -309,6 +467,8 @@ fn Dispatcher.is_held_or_loading(self, context: ContextId) -> Bool {
 }
 
 fn Dispatcher.block(edit self, context: ContextId, obstacle: Obstacle) {
+  claim @blocks_only(old self, context, obstacle)
+
   // The backlog follows the ledger a goal at a time. `indexed` is how far it has got.
   spec before = @ledger.states
   spec var indexed = before[..]

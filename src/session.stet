@@ -67,6 +67,7 @@ pub fn Session.hear(edit self, reply: Reply) -> Progress {
   // A verdict is the checker's own word, about the goal that it was just asked to try.
   claim if result is :proved(goal) { old @pending == :attempt(goal) and reply.answer is :proved }
   claim if result is :refuted(goal) { old @pending == :attempt(goal) and reply.answer is :refuted }
+  claim if result is :gave_up(goal) { old @pending == :attempt(goal) and reply.answer is :unknown }
   claim if result is :loaded(context) { old @pending == :load(context) and reply.answer is :ok }
   claim if result is :rejected(context) {
     old @pending == :load(context) and reply.answer is :rejected
