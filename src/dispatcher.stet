@@ -374,6 +374,12 @@ fn Dispatcher.step_toward(edit self, slot: SlotId, goal: GoalId, now: Duration) 
     @state(other) == (old self).state(other) or @state(other) == :running
   }
 
+  // The request on record is the one that goes to this checker.
+  claim @slots[slot] is :running(asked)
+    and asked.session.pending is some(sent)
+    and @orders.last()
+      == :send(slot, protocol.request_line(asked.session.last_number, sent, @goals))
+
   destination = @goals.goals[goal].context
   if @slots[slot] is :vacant {
     @slots[slot] = :running(Checker { session: Session.new(), destination, asked_at: now })

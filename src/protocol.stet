@@ -22,7 +22,24 @@ pub fn request_line(number: Int, request: Request, goals: Tree) -> Text {
 
 pub fn is_comment(line: Str) -> Bool { line.is_blank() or line.starts_with("#") }
 
+// Whether the line's first two words are exactly these.
+spec fn says(line: Str, number: Int, word: Str) -> Bool {
+  (first, some(rest)) = line.cut(' ') else return false
+  parsed_int(first) == number and rest.cut(' ').0 == word
+}
+
 pub fn parse_reply(line: Str) -> Reply? {
+  claim if result is some(reply) and reply.answer is :proved { says(line, reply.number, "proved") }
+  claim if result is some(reply) and reply.answer is :refuted {
+    says(line, reply.number, "refuted")
+  }
+
+  claim if result is some(reply) and reply.answer is :rejected {
+    says(line, reply.number, "rejected")
+  }
+
+  claim if result is some(reply) and reply.answer is :ok { says(line, reply.number, "ok") }
+
   (digits, rest) = line.cut(' ')
   (word, note) = (try rest).cut(' ')
   Reply {

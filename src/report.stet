@@ -24,6 +24,14 @@ pub fn Report.new() -> Report { Report {} }
 // Returns the lines that have become ready. They come in the file's order, whichever checker
 // finishes first, so that two runs can be compared.
 pub fn Report.new_lines(edit self, outcomes: Ledger, goals: Tree) -> Text {
+  // Each goal is counted once, with its own outcome's verdict, and none that's ready is held back.
+  claim (old @verdicts).is_prefix_of(@verdicts)
+  claim every at in old @verdicts.size..@verdicts.size {
+    outcomes.states.get(at) is some(:settled(settled)) and @verdicts[at] == verdict(settled)
+  }
+
+  claim outcomes.states.get(@verdicts.size) is not some(:settled(_))
+
   var lines = ""
   while outcomes.states.get(@verdicts.size) is some(:settled(outcome)) {
     name = goals.goals[GoalId(@verdicts.size)].name
@@ -47,6 +55,10 @@ pub fn Report.summary(self, effort: Effort) -> Text {
 }
 
 pub fn Report.exit_code(self) -> u8 {
+  claim if result == 0 {
+    every given in @verdicts { given is :proved }
+  }
+
   if @lacked_checker { 2 } else if @verdicts.all(given => given is :proved) { 0 } else { 1 }
 }
 

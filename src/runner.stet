@@ -19,6 +19,8 @@ type Processes { running: Children<SlotId>, splitters: Map<SlotId, Splitter> = M
 // `on_progress` whenever there may be new outcomes. That mustn't wait, since the checkers' time
 // limits would run while nobody served their pipes.
 pub fn run(edit state: Dispatcher, checker: Command, on_progress: fn(Dispatcher)) {
+  claim state.ledger.states.all(goal => goal is :settled(_))
+
   var processes = Processes { running: Children<SlotId>.new(system.no_limit) }
   began = Clock.monotonic()
   while not tasks.is_canceled() {
