@@ -70,6 +70,19 @@ test "an assumption that crashes other checkers doesn't block the one that holds
   expect run.effort.losses == 3
 }
 
+test "an assumption that's out of retries gets one more try when its last holder is lost" {
+  (act, outcome) = each(("ok", proved), ("crash", Outcome.blocked(ContextId(1), :fault(crashed))))
+  text = "assume a 1000 ok crash {act}\n goal g: g 1 hang\n goal h: h 1 proved"
+  run = bench.run(text, Policy { ..one_job, jobs: 2, retries: 0 })
+  expect run.outcomes == [:fault(:timed_out), outcome] and run.effort.loads == 3
+}
+
+test "a rejection spares a goal that another checker is trying, and that goal's retry" {
+  text = "assume a 1000 ok rejected ok\n goal g: g 4000 crash proved\n goal h: h 1 proved"
+  expect bench.run(text, Policy { ..one_job, jobs: 2 }).outcomes
+    == [proved, :blocked(ContextId(1), :rejected(""))]
+}
+
 test "a checker that never starts is given up on once, and not for each goal" {
   run = bench.run(family("a 1 ok", 100, 1), one_job, hello: "hello 1 crash")
   expect run.outcomes.all(outcome => outcome == :blocked(root, :fault(crashed)))

@@ -81,6 +81,19 @@ test "a checker that can't be run is an error" with scenarios {
   })
 }
 
+test "a checker with a banner after its hello is given up on" with scenarios {
+  with_tool(() => {
+    Exec.register("checker", Script {
+      steps: [:read_until("1 hello\n"), :stdout("1 ok\nWelcome\n"), :read_to_end],
+    })
+
+    run = run_command("checker", input: "goal g: x")
+    expect run.stdout
+      == "unknown g: no checker would start: the checker unexpectedly said \"Welcome\"\n"
+    expect run.exit_code == 2
+  })
+}
+
 test "bad input is refused before any checker starts" with scenarios {
   with_tool(() => {
     expect run_command("checker", input: "goal g: x\ngoal g: y") == CommandResult {

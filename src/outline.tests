@@ -63,6 +63,30 @@ test "lists of assumptions read back as they were written" (lists: List<List<Let
   expect sequents(text) == expected
 }
 
+type Width = Int where 1 <= it <= 4
+type Edit = open(Letter, Width) | close | goal | comment(Width)
+
+test "blocks of any width end where their indent does" (edits: List<Edit>) {
+  var text = "", expected = List<Text>(), blocks = List<(Letter, Width)>()
+  for number, step in edits {
+    indent = " ".repeat(blocks.sum(block => Int(block.1)))
+    match step {
+      :open(letter, width) => {
+        text.add("{indent}assume {letter.name}\n")
+        blocks.push((letter, width))
+      }
+      :close => _ = blocks.pop()
+      :goal => {
+        text.add("{indent}goal g{number}: x\n")
+        expected.push("g{number}: {blocks.map(block => block.0.name).join(", ")} |- x")
+      }
+      :comment(width) => text.add("{" ".repeat(width)}# assume z\n")
+    }
+  }
+
+  expect sequents(text) == expected
+}
+
 test "any line is read or refused" (indent: u8, rest: Text) {
   start = each("", "assume ", "goal ", "goal g:")
   _ = parse("assume a\n{" ".repeat(indent % 3)}{start}{rest}") catch e { expect e.line >= 2 }

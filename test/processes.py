@@ -10,7 +10,7 @@ from pathlib import Path
 
 # A goal is "ACT ASSUMPTION...". The checker refutes it if its stack holds anything else.
 CHECKER = r"""
-import itertools, os, subprocess, sys, time
+import atexit, itertools, os, signal, subprocess, sys, time
 stack = []
 for line in sys.stdin:
     number, command, *words = line.split()
@@ -23,14 +23,18 @@ for line in sys.stdin:
         stack.pop()
     elif command == "try":
         answer = "proved" if words[1:] == stack else "refuted"
-        if words[0] == "crash":
-            print(number, "proved", end="", flush=True)
-            os.kill(os.getpid(), 9)
-        if words[0] == "hang":
+        if words[0] in ["hang", "orphan", "spawn", "linger"]:
             helper = subprocess.Popen(["sleep", "120"], start_new_session=True)
             with open("pids", "a") as pids:
                 print(os.getpid(), helper.pid, file=pids)
+        if words[0] == "hang":
             time.sleep(120)
+        if words[0] in ["crash", "orphan"]:
+            print(number, "proved", end="", flush=True)
+            os.kill(os.getpid(), 9)
+        if words[0] == "linger":
+            signal.signal(signal.SIGTERM, signal.SIG_IGN)
+            atexit.register(time.sleep, 120)
         if words[0] == "chatter":
             answer += " " + "x" * 100_000
         if words[0] in ["flood", "endless"]:
@@ -125,6 +129,16 @@ def test_no_process_outlives_a_signal():
         assert finish(process) == ["proved g0"] + rest
         assert process.returncode == -sent
         wait_until(lambda: not hanging_processes())
+
+
+def test_no_process_outlives_a_crash_or_the_end_of_the_run():
+    for act, line in [
+        ("orphan", "unknown g0: the checker was killed by signal 9"),
+        ("spawn", "proved g0"),
+        ("linger", "proved g0"),
+    ]:
+        assert finish(start([(act, [])])) == [line]
+        assert Path("pids").read_text() and not hanging_processes()
 
 
 def test_a_statement_may_be_larger_than_a_pipe():
