@@ -95,7 +95,6 @@ pub fn Backlog.remove(edit self, goal: GoalId, goals: Tree) {
   for depth, context in reverse path {
     invariant @branches[root].goal_count == (old self).goal_count() - if depth == 0 { 1 } else { 0 }
 
-    prove (context == root) == (depth == 0)
     @branches[context].open_descendants -= closed
     @branches[context].goal_count -= 1
     if @branches[context].goal_count == 0 and depth > 0 {

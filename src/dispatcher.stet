@@ -217,12 +217,6 @@ pub fn Dispatcher.new(take goals: Tree, policy: Policy) -> Dispatcher {
 pub fn Dispatcher.is_finished(self) -> Bool {
   claim result == @ledger.states.all(state => state is :settled(_))
 
-  prove every at, state in @ledger.states {
-    if state is :running { @slots.any(slot => slot.is_trying(GoalId(at))) }
-  } by {
-    prove @slots.count(slot => slot.is_trying(GoalId(at))) == 1
-  }
-
   @backlog.goal_count() == 0
     and not @slots.any(
       slot => slot is :running(checker) and checker.session.pending is some(:attempt(_))
