@@ -49,12 +49,19 @@ It reads requests on standard input, answers each with one flushed line that rep
 A note for the report may follow a verdict or a rejection. Blank lines and those that begin with `#` are ignored, and standard error is passed through. A checker that prints anything else, or runs out of time, is killed along with all that it started. A new one then reloads what the remaining goals need.
 
 ## How goals are routed
-A checker first takes the work that it can reach by retracting the fewest assumptions. It repeats another's loads only if that saves enough waiting, judged by the times measured so far, and otherwise it stays idle. A request that's overdue is expected to take longer still, so goals behind a stuck checker get help. src/routing.stet has the policy.
+A checker first takes the work that it can reach by retracting the fewest assumptions. It repeats another's loads only if that saves enough waiting, judged by the times measured so far, and otherwise it stays idle. On a long chain of assumptions, it weighs replaying the whole chain against the time that sharing its goals would save. A request that's overdue is expected to take longer still, so goals behind a stuck checker get help. src/routing.stet has the policy.
 
 ## What's proved, and what's tested
-The checker is trusted to do what it says. These are proved:
-- A goal is sent only when the stack on record is exactly the goal's list of assumptions, and that record changes only by what the checker has acknowledged. A step toward a goal never retracts from a beginning that the goal shares, and loads only the goal's next assumption. Reading those lists from the file is only tested.
-- A reply counts as a proof or a refutation only if it says so, and has the number of the request that tried that goal. An outcome that's recorded as a crash, a timeout, a block or an interruption has the verdict unknown. The spelling of requests, replies and report lines, and the code that carries replies and crashes into that record, are only tested.
-- Blocking an assumption settles exactly the waiting goals beneath it, and changes no other. That the rejected assumption is the one blocked is only tested.
+The checker is trusted to do what it says. The proofs are about the program's record of a run, and about calls that return. Carrying bytes, exits and times between that record and the right processes is only tested, and so is the wording of requests and report lines. These are proved:
+- Assuming a statement gives the list that it was assumed under, with just that statement added. It changes no other list, and shares one that's already there. Reading the file's indents is only tested.
+- A goal is sent only when the stack on record is exactly the goal's list of assumptions, and that record changes only by what the checker has acknowledged. A step toward a goal never retracts from a beginning that the goal shares, and loads only the goal's next assumption.
+- A goal is recorded as proved or refuted just when the checker that's trying it answers with that word and that request's number. Nothing else makes such an outcome, and an outcome never changes. Every other outcome has the verdict unknown. Splitting output into lines, and recognizing every well-formed reply, are only tested.
+- A rejection blocks exactly the goals that are waiting beneath the assumption which that checker was loading. No goal is ever blocked by an assumption that isn't its own.
+- A crash, a timeout or a stray line affects only the goal that its checker was trying, or those waiting beneath the start or assumption that it was loading or had just loaded. A goal that times out isn't retried. That the time limits are enforced, and that retries add up over a run, are only tested.
+- The index of waiting goals has exactly the goals that are waiting, and a running goal is with exactly one checker. A run counts as finished just when every goal has an outcome, and an interruption gives one to the rest. The index's counts for each branch, which guide routing, are only tested.
+- What's kept of an unfinished line never exceeds its limit.
 
-That a goal is answered at most once is checked at run time. It's only tested that every run ends with a verdict for each goal, that routing is economical (one healthy checker loads each shared assumption once), and that no process is left behind. The tests use generated goals with checkers that crash, hang and babble, and real processes with 20,000 goals.
+That routing chooses a goal which is still waiting is checked at run time. It's only tested that every run ends and prints each goal once, that routing is economical, and that no process is left behind:
+- With generated checkers that crash, hang and babble, every outcome, including unknown, has to follow from what they did with that goal or its own assumptions.
+- One healthy checker loads each shared assumption once. With up to 16, generated trees with uniform times have to finish within a limit that grows with `--reload-weight`. Reloading is held to the weight on chains and under one shared beginning. On other trees it's only tested to stop when the weight is high enough.
+- Real processes get 20,000 goals, a chain of 2,000 assumptions, a 300 MB line and signals.
