@@ -120,6 +120,18 @@ def test_a_timeout_kills_the_whole_tree_and_the_context_is_rebuilt():
     assert Path("pids").read_text() and not hanging_processes()
 
 
+def test_a_suspended_run_blames_no_checker():
+    process = start([("check", [])] * 200_000, "-j", "16", "--timeout", "2s")
+    time.sleep(1)
+    for _ in range(4):
+        process.send_signal(signal.SIGSTOP)
+        time.sleep(2.1)
+        process.send_signal(signal.SIGCONT)
+        time.sleep(0.05)
+    assert [line for line in finish(process) if not line.startswith("proved")] == []
+    assert process.returncode == 0
+
+
 def test_no_process_outlives_a_signal():
     for sent in [signal.SIGTERM, signal.SIGKILL]:
         process = start([("check", []), ("hang", [])], "-j", "1")
