@@ -15,6 +15,7 @@
 
 ## Other rules
 - Two assumptions are the same if their text is, apart from the space around it, and they follow the same assumptions. A blocked goal's message names the line where that assumption first appears.
+- A time limit starts once the request is written, and a reply that's waiting when it ends counts. So suspending a run times out no checker that answers meanwhile, unless its request or reply is too large for a pipe.
 - A goal that times out isn't retried. One whose checker crashes or breaks the protocol is, up to `--retries` times.
 - A whole reply that's read before its checker is killed counts, even if the checker then crashes. A line with no ending doesn't count.
 - Only the first 1 MiB of a checker's line is kept. A longer one still counts once it ends, and its note ends in `...`.

@@ -85,6 +85,7 @@ pub fn run(
     expect bench.checkers.size <= policy.jobs
     if state.is_finished() { break }
     bench.advance(edit state)
+    state.enforce_limits(bench.now)
     expect bench.now < 1h
   }
 

@@ -36,6 +36,7 @@ type Checker {
   session: Session,
   destination: ContextId,
   asked_at: Duration,
+  sent_at: Duration,            // when the request had been written, which starts its time limit
   just_loaded: Loaded? = none,  // from the reply until the next plan
 }
 
@@ -176,7 +177,7 @@ spec fn Dispatcher.is_overdue(self, request: Request, limit: Duration, now: Dura
   any slot in @slots {
     slot is :running(checker)
       and checker.session.pending == request
-      and now >= checker.asked_at + limit
+      and now >= checker.sent_at + limit
   }
 }
 
@@ -223,17 +224,26 @@ pub fn Dispatcher.is_finished(self) -> Bool {
     )
 }
 
-// Enforces the time limits, finds work for the idle checkers, and returns what has to be done.
+// Finds work for the idle checkers, and returns what has to be done.
 pub fn Dispatcher.plan(edit self, now: Duration) -> List<Order> {
-  claim every goal: GoalId { @follows_timeouts(old self, goal, now) }
+  claim every goal: GoalId {
+    @state(goal) == (old self).state(goal) or @state(goal) == :running
+  }
 
-  @enforce_limits(now)
   for index in 0..@slots.size { @keep_course(SlotId(index), now) }
   while @best_move(now) is some((slot, goal)) { @step_toward(slot, goal, now) }
   replace(edit @orders, [])
 }
 
-// How long `plan` can wait, if no checker does anything.
+// Notes that a slot's request has been written, which may be well after it was planned.
+pub fn Dispatcher.note_sent(edit self, slot: SlotId, now: Duration) {
+  claim @ledger == old @ledger
+
+  :running(checker) = edit @slots[slot] else panic("only a running checker is sent a request")
+  checker.sent_at = now
+}
+
+// How long `enforce_limits` and `plan` can wait, if no checker does anything.
 pub fn Dispatcher.patience(self, now: Duration) -> Duration {
   var patience = forever
   for slot: SlotId, state in @slots {
@@ -298,7 +308,8 @@ pub fn Dispatcher.interrupt(edit self) {
   @slots = List.filled(@slots.size, Slot.vacant)
 }
 
-fn Dispatcher.enforce_limits(edit self, now: Duration) {
+// Gives up on the checkers that were out of time at `now`. Replies up to then must have been heard.
+pub fn Dispatcher.enforce_limits(edit self, now: Duration) {
   claim every goal: GoalId { @follows_timeouts(old self, goal, now) }
 
   for index in 0..@slots.size {
@@ -313,8 +324,7 @@ fn Dispatcher.enforce_limits(edit self, now: Duration) {
 fn Dispatcher.deadline(self, slot: SlotId) -> Duration? {
   :running(checker) = @slots[slot] else return none
   request = try checker.session.pending
-  checker.asked_at
-    + if request is :attempt(_) { @policy.goal_timeout } else { @policy.load_timeout }
+  checker.sent_at + if request is :attempt(_) { @policy.goal_timeout } else { @policy.load_timeout }
 }
 
 // An idle checker sticks to its destination while goals wait there, and otherwise stops where it
@@ -376,13 +386,15 @@ fn Dispatcher.step_toward(edit self, slot: SlotId, goal: GoalId, now: Duration) 
 
   destination = @goals.goals[goal].context
   if @slots[slot] is :vacant {
-    @slots[slot] = :running(Checker { session: Session.new(), destination, asked_at: now })
+    @slots[slot] =
+      :running(Checker { session: Session.new(), destination, asked_at: now, sent_at: now })
     @orders.push(:start(slot))
   }
 
   :running(checker) = edit @slots[slot] else panic("a dying checker isn't given work")
   checker.destination = destination
   checker.asked_at = now
+  checker.sent_at = now
   checker.just_loaded = none
   @orders.push(:send(slot, checker.session.step_toward(goal, @goals)))
   request = checker.session.pending else panic("a step makes a request")

@@ -13,23 +13,39 @@ const exit_grace = 1s
 // How much is kept of each line that a checker prints.
 const max_line_bytes = 1 << 20
 
+// A wait of no time at all can't be relied on to serve the pipes.
+const shortest_wait = 1ms
+
 type Processes { running: Children<SlotId>, splitters: Map<SlotId, Splitter> = Map() }
 
 // Gives every goal an outcome, even if the task is canceled, and leaves no process behind. It calls
-// `on_progress` whenever there may be new outcomes. That mustn't wait, since the checkers' time
-// limits would run while nobody served their pipes.
+// `on_progress` whenever there may be new outcomes. That shouldn't wait, since nobody serves the
+// checkers' pipes in the meantime.
 pub fn run(edit state: Dispatcher, checker: Command, on_progress: fn(Dispatcher)) {
   claim state.ledger.states.all(goal => goal is :settled(_))
 
   var processes = Processes { running: Children<SlotId>.new(system.no_limit) }
   began = Clock.monotonic()
   while not tasks.is_canceled() {
-    for order in state.plan(Clock.monotonic() - began) { processes.carry_out(order, checker) }
+    orders = state.plan(Clock.monotonic() - began)
+    for order in orders { processes.carry_out(order, checker) }
     on_progress(state)
     if state.is_finished() { return processes.dismiss() }
 
-    tasks.limit_waits(state.patience(Clock.monotonic() - began), () => processes.running.wait())
-    processes.pass_on_events(edit state, Clock.monotonic() - began)
+    // This program can be held up anywhere, as by Ctrl-Z, and that's no fault of a checker's. So a
+    // request's time starts once it's written, and its reply is looked for once its time is up.
+    patience = state.patience(Clock.monotonic() - began)
+    processes.serve_pipes(if orders.is_empty() { patience } else { shortest_wait })
+    woke_at = Clock.monotonic() - began
+    for order in orders {
+      if order is :send(slot, _) { state.note_sent(slot, woke_at) }
+    }
+
+    _ = processes.pass_on_events(edit state, woke_at)
+    if state.patience(woke_at) == 0s {
+      processes.catch_up(edit state, began)
+      state.enforce_limits(woke_at)
+    }
   }
 
   processes.running.stop_all()
@@ -55,8 +71,16 @@ fn Processes.carry_out(edit self, order: Order, checker: Command) {
   }
 }
 
-fn Processes.pass_on_events(edit self, edit state: Dispatcher, now: Duration) {
+// Writes and reads what it can, and waits for up to `patience` if there's no event yet.
+fn Processes.serve_pipes(edit self, patience: Duration) {
+  tasks.limit_waits(patience, () => @running.wait())
+}
+
+// Returns whether there were any.
+fn Processes.pass_on_events(edit self, edit state: Dispatcher, now: Duration) -> Bool {
+  var has_events = false
   while @running.next() is some(event) {
+    has_events = true
     match event {
       :output(slot, chunk) => for line in @splitters[slot].split(chunk) {
         state.hear(slot, line, now)
@@ -65,6 +89,17 @@ fn Processes.pass_on_events(edit self, edit state: Dispatcher, now: Duration) {
       :exited(slot, ending) => state.note_end(slot, describe(ending.status))
       :error(_, _) | :writable(_) => {}
     }
+  }
+
+  has_events
+}
+
+// Passes on what every checker has said so far. A wait may read only some of the pipes that are
+// ready, so it takes up to one for each.
+fn Processes.catch_up(edit self, edit state: Dispatcher, began: MonotonicTime) {
+  for _ in 0..@splitters.size {
+    @serve_pipes(shortest_wait)
+    if not @pass_on_events(edit state, Clock.monotonic() - began) { return }
   }
 }
 

@@ -57,6 +57,16 @@ for line in sys.stdin:
     print(number, "proved" if command == "try" else "ok", flush=True)
 """
 
+# It proves every goal, once the file "gate" exists.
+GATED_CHECKER = r"""
+while read -r number command statement; do
+  if [ "$command" != try ]; then echo "$number ok"; continue; fi
+  : > "trying.$$"
+  until [ -e gate ]; do sleep 0.5; done
+  echo "$number proved"
+done
+"""
+
 
 def start(goals, *options, stdout=subprocess.PIPE):
     """Each goal is an act and a list of assumptions."""
@@ -130,6 +140,19 @@ def test_a_suspended_run_blames_no_checker():
         time.sleep(0.05)
     assert [line for line in finish(process) if not line.startswith("proved")] == []
     assert process.returncode == 0
+
+
+def test_many_replies_that_come_during_a_suspension_all_count():
+    Path("goals").write_text("".join(f"assume a{n}\n goal g{n}: x\n" for n in range(100)))
+    options = ["--goals", "goals", "--jobs", "100", "--reload-weight", "0", "--timeout", "5s"]
+    command = [os.environ["PROGRAM"], *options, "sh", "-c", GATED_CHECKER]
+    process = subprocess.Popen(command, stdout=subprocess.DEVNULL)
+    wait_until(lambda: len(list(Path().glob("trying.*"))) >= 90)
+    process.send_signal(signal.SIGSTOP)
+    Path("gate").touch()
+    time.sleep(5.1)
+    process.send_signal(signal.SIGCONT)
+    assert process.wait(timeout=30) == 0
 
 
 def test_no_process_outlives_a_signal():
