@@ -53,7 +53,17 @@ pub const one_job = Policy {
 
 // What a checker will print at `due`, and whether it then exits.
 type Output { due: Duration, lines: List<Text>, exits: Bool = false }
-type FakeChecker { stack: List<Text> = [], number: Text = "", output: Output? = none }
+
+type FakeChecker {
+  has_started: Bool = false,
+  stack: List<Text> = [],
+  number: Text = "",
+  output: Output? = none,
+}
+
+// There are licenses or memory for only `room` checkers to have the hello or the assumption with
+// this label. It crashes any other.
+pub data Shortage { label: Text, room: Size }
 
 type Bench {
   now: Duration = 0s,
@@ -63,6 +73,7 @@ type Bench {
   loads: List<Load> = [],
   hello: Text,
   retract: Text,
+  shortage: Shortage?,
 }
 
 // `hello` and `retract` are the statements that those two requests act out.
@@ -71,8 +82,10 @@ pub fn run(
   policy: Policy,
   hello: Str = "hello 1 ok",
   retract: Str = "retract 1 ok",
+  shortage: Shortage? = none,
 ) -> Record {
-  var state = Dispatcher.new(outline.parse(text), policy), bench = Bench { hello, retract }
+  var state = Dispatcher.new(outline.parse(text), policy)
+  var bench = Bench { hello, retract, shortage }
   loop {
     for order in state.plan(bench.now) {
       match order {
@@ -112,8 +125,9 @@ fn Bench.receive(edit self, slot: SlotId, line: Str) {
   label = words[0]
   due = @now + Duration.from_ms(words[1].parse_digits(10) else panic("a statement has a time"))
   @times_seen.increment(statement)
-  act = Act.from_name(words[min(1 + @times_seen[statement], words.size - 1)])
-    else panic("no such act")
+  scripted =
+    Act.from_name(words[min(1 + @times_seen[statement], words.size - 1)]) else panic("no such act")
+  act = if @has_room(slot, label) { scripted } else { Act.crash }
 
   edit checker = @checkers[slot]
   expect checker.output is none
@@ -122,6 +136,7 @@ fn Bench.receive(edit self, slot: SlotId, line: Str) {
     @loads.push(Load { stack: checker.stack + ["{label}"], act })
   }
 
+  if command == "hello" and act is :ok { checker.has_started = true }
   if command == "assume" and act is :ok { checker.stack.push(label) }
   if command == "retract" { expect checker.stack.pop() is not none }
   if command == "try" { @attempts.push(Attempt { label, stack: checker.stack, act }) }
@@ -136,6 +151,15 @@ fn Bench.receive(edit self, slot: SlotId, line: Str) {
     :ramble => Output { due, lines: [success, "by the way"] }
     else => Output { due, lines: ["# working", "{number} {act.name}"] }
   }
+}
+
+fn Bench.has_room(self, slot: SlotId, label: Str) -> Bool {
+  shortage = @shortage else return true
+  users = @checkers.count((other, checker) => {
+    other != slot and if label == "hello" { checker.has_started } else { checker.stack.has(label) }
+  })
+
+  label != shortage.label or users < shortage.room
 }
 
 // A killed checker takes a moment to die, and claims a proof as it does.

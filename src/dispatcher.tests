@@ -1,4 +1,4 @@
-import ./bench { Act, Record, one_job }
+import ./bench { Act, Record, Shortage, one_job }
 import ./ledger { Outcome }
 
 const proved = Outcome.proved("")
@@ -75,6 +75,12 @@ test "an assumption that's out of retries gets one more try when its last holder
   text = "assume a 1000 ok crash {act}\n goal g: g 1 hang\n goal h: h 1 proved"
   run = bench.run(text, Policy { ..one_job, jobs: 2, retries: 0 })
   expect run.outcomes == [:fault(:timed_out), outcome] and run.effort.loads == 3
+}
+
+test "a checker that times out is replaced, even if there's no room for two" {
+  text = "goal g: g 1 hang\ngoal h: h 1 proved\ngoal i: i 1 proved"
+  run = bench.run(text, four_jobs, shortage: Shortage { label: "hello", room: 1 })
+  expect run.outcomes == [:fault(:timed_out), proved, proved]
 }
 
 test "a rejection spares a goal that another checker is trying, and that goal's retry" {
