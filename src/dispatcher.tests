@@ -266,6 +266,36 @@ test "a goal is blocked exactly if it's beneath a rejected assumption" (
   }
 }
 
+type Room = Int where 1 <= it <= 2
+
+test "having more jobs than there's room for changes no outcome" (
+  sequents: FewSequents,
+  jobs: FewJobs,
+  retries: FewRetries,
+  room: Room,
+  start_ms: Milliseconds,
+  load_ms: Milliseconds,
+) {
+  var text = "assume shared {load_ms} ok\n"
+  for line in outline_of(sequents, _ => "30 ok").lines() { text.add(" {line}\n") }
+  alone = bench.run(text, Policy { ..one_job, retries })
+  crowded = bench.run(
+    text,
+    Policy { ..one_job, jobs, retries, reload_weight: each(0, 1) },
+    hello: "hello {start_ms} ok",
+    shortage: Shortage { label: each("hello", "shared"), room },
+  )
+
+  // A stray line holds its request's number, which may differ.
+  for number, outcome in alone.outcomes {
+    if outcome is :fault(:off_protocol(_)) {
+      expect crowded.outcomes[number] is :fault(:off_protocol(_))
+    } else {
+      expect crowded.outcomes[number] == outcome
+    }
+  }
+}
+
 test "one healthy checker loads each shared beginning once" (lists: List<List<Letter>>) {
   sequents =
     lists.map(assumptions => Sequent { assumptions, time: 1, first: :proved, later: :proved })
