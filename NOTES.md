@@ -20,7 +20,7 @@
 - A whole reply that's read before its checker is killed counts, even if the checker then crashes. A line with no ending doesn't count.
 - Only the first 1 MiB of a checker's line is kept. A longer one still counts once it ends, and its note ends in `...`.
 - A rejection isn't retried. It blocks the goals that are still waiting beneath the assumption, and leaves alone any that a checker which accepted it has tried or is trying. If one of those has to be retried, the assumption is loaded again for it.
-- A start or an assumption that crashes or times out more than `--retries` times in a row is left to the checkers that already have it. If none has it or is loading it, the goals waiting beneath it are unknown. If its last holder is lost later, it gets one more try.
+- A start or an assumption that crashes or times out more than `--retries` times in a row is left to the checkers that already have it or are on their way. If none has it or is loading it, the goals waiting beneath it are unknown. But if another checker had it when the last try began, there may have been no room for both, so it gets one more try when they're all gone.
 - A checker that exits or prints a stray line together with its `ok` has failed that start or assumption. If that comes later, it counts against the next request.
 - Until one of each has been timed, a goal and a start are expected to take 100 ms, and an assumption 1 s. So quicker goals may get more helpers at first than they're worth.
 - Checkers are started only as they're needed. At the end they have one second to exit after their input closes. After a signal or a timeout they're killed at once.

@@ -38,10 +38,29 @@ type Checker {
   asked_at: Duration,
   sent_at: Duration,            // when the request had been written, which starts its time limit
   just_loaded: Loaded? = none,  // from the reply until the next plan
+  had_rival: Bool = false,      // whether another process had the context when its last load began
 }
 
-// A slot is dying from the kill until the process is gone. Whatever it prints then is ignored.
-type Slot = vacant | running(Checker) | dying
+// A slot is dying from the kill until the process is gone. Whatever it prints then is ignored,
+// but it still takes up whatever its last context needs, such as a license or memory.
+type Slot = vacant | running(Checker) | dying(ContextId)
+
+// The deepest context that the checker holds or is loading.
+fn Checker.reach(self) -> ContextId {
+  if @session.pending is some(:load(context)) { return context }
+  @session.held.last() else panic("a checker holds the root unless it's loading it")
+}
+
+// Whether the slot's process holds `context` or has begun to load it.
+fn Slot.takes_up(self, context: ContextId, goals: Tree) -> Bool {
+  reach = match self {
+    :vacant => return false
+    :running(checker) => checker.reach()
+    :dying(last) => last
+  }
+
+  goals.path(reach).get(goals.path(context).size - 1) == context
+}
 
 pub type Dispatcher {
   pub readonly goals: Tree,
@@ -249,7 +268,7 @@ pub fn Dispatcher.patience(self, now: Duration) -> Duration {
   for slot: SlotId, state in @slots {
     if @deadline(slot) is some(deadline) {
       patience = min(patience, deadline - now)
-    } else if state is not :dying and @backlog.goal_count() > 0 {
+    } else if state is not :dying(_) and @backlog.goal_count() > 0 {
       patience = min(patience, rethink_interval)
     }
   }
@@ -342,10 +361,19 @@ fn Dispatcher.keep_course(edit self, slot: SlotId, now: Duration) {
 }
 
 fn Dispatcher.best_move(self, now: Duration) -> (SlotId, GoalId)? {
+  barred = @load_faults.keys().filter(context => @is_out_of_retries(context))
+
+  // A context's last try has to wait until its rivals are gone.
+  if @slots.any(
+    slot => slot is :dying(_) and barred.any(context => slot.takes_up(context, @goals))
+  ) {
+    return none
+  }
+
   var candidates = List<SlotId>(), positions = List<Position>()
   for slot: SlotId, state in @slots {
     positions.push(match state {
-      :dying => continue
+      :dying(_) => continue
       :vacant => Position { held: [], destination: none }
       :running(checker) => Position {
         held: checker.session.held,
@@ -358,7 +386,6 @@ fn Dispatcher.best_move(self, now: Duration) -> (SlotId, GoalId)? {
     candidates.push(slot)
   }
 
-  barred = @load_faults.keys().filter(context => @is_out_of_retries(context))
   situation = Situation {
     goals: @goals,
     backlog: @backlog,
@@ -399,13 +426,20 @@ fn Dispatcher.step_toward(edit self, slot: SlotId, goal: GoalId, now: Duration) 
   @orders.push(:send(slot, checker.session.step_toward(goal, @goals)))
   request = checker.session.pending else panic("a step makes a request")
   match request {
-    :load(context) => if context == root { @effort.starts += 1 } else { @effort.loads += 1 }
+    :load(context) => @note_load(slot, context)
     :retract => @effort.retracts += 1
     :attempt(_) => {
       @ledger.begin(goal)
       @backlog.remove(goal, @goals)
     }
   }
+}
+
+fn Dispatcher.note_load(edit self, slot: SlotId, context: ContextId) {
+  if context == root { @effort.starts += 1 } else { @effort.loads += 1 }
+  had_rival = @slots.count(other => other.takes_up(context, @goals)) > 1
+  :running(checker) = edit @slots[slot] else panic("only a running checker loads")
+  checker.had_rival = had_rival
 }
 
 fn stray(line: Str) -> Fault { :off_protocol(printf.replace_control_chars(line)) }
@@ -418,7 +452,7 @@ fn Dispatcher.kill(edit self, slot: SlotId, fault: Fault) {
 // Blames a checker's loss on what it was doing. Its replacement is routed like any new checker,
 // which rebuilds as much of the context as the remaining goals need.
 fn Dispatcher.recover(edit self, slot: SlotId, fault: Fault) {
-  claim @slots == (old @slots).with_item_at(Int(slot), :dying)
+  claim @slots[slot] is :dying(_) and @slots == (old @slots).with_item_at(Int(slot), @slots[slot])
   claim @follows_loss(old self, (old @slots)[Int(slot)], fault)
 
   // A goal is retried as often as the policy allows, unless it timed out.
@@ -428,7 +462,8 @@ fn Dispatcher.recover(edit self, slot: SlotId, fault: Fault) {
       and (@state(goal) == :waiting) == (fault is not :timed_out and earlier < @policy.retries)
   }
 
-  :running(lost) = replace(edit @slots[slot], :dying) else panic("only a running checker is lost")
+  :running(lost) = copy @slots[slot] else panic("only a running checker is lost")
+  @slots[slot] = :dying(lost.reach())
   @effort.losses += 1
   match lost.session.pending {
     some(:attempt(goal)) => {
@@ -440,21 +475,23 @@ fn Dispatcher.recover(edit self, slot: SlotId, fault: Fault) {
         @backlog.add(goal, @goals)
       }
     }
-    some(:load(context)) => @blame_load(context, fault)
+    some(:load(context)) => @blame_load(context, fault, lost.had_rival)
     some(:retract) => {}
 
     // If this were nobody's fault, a checker that always dies just after an `ok` would be replaced
     // forever.
     none => if lost.just_loaded is some(loaded) {
       @load_faults.get_or_insert(loaded.context, 0) += loaded.earlier_faults
-      @blame_load(loaded.context, fault)
+      @blame_load(loaded.context, fault, lost.had_rival)
     }
   }
 }
 
-fn Dispatcher.blame_load(edit self, context: ContextId, fault: Fault) {
-  // Goals are given up on just when the retries are spent, and no other checker could take them.
+fn Dispatcher.blame_load(edit self, context: ContextId, fault: Fault, had_rival: Bool) {
+  // Goals are given up on just when the retries are spent, the last try can't have failed for want
+  // of what a rival had, and no other checker could take them.
   claim if ((old @load_faults).get(context) else 0) >= @policy.retries
+      and not had_rival
       and not (old self).is_held_or_loading(context) {
     @blocks_only(old self, context, :fault(fault))
   } else {
@@ -462,7 +499,7 @@ fn Dispatcher.blame_load(edit self, context: ContextId, fault: Fault) {
   }
 
   @load_faults.get_or_insert(context, 0) += 1
-  if @is_out_of_retries(context) and not @is_held_or_loading(context) {
+  if @is_out_of_retries(context) and not had_rival and not @is_held_or_loading(context) {
     @block(context, :fault(fault))
   }
 }
