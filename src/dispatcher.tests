@@ -154,6 +154,12 @@ test "idle checkers join in once the goals turn out to be slow" {
   expect run.effort.loads == 4 and run.took == 70_164ms
 }
 
+test "idle checkers join in once the goals turn out to time out" {
+  // One checker takes 15 s for each, since it has to load the assumption again.
+  text = family("a 10000 ok", 40, 1).replace("proved", "hang")
+  expect bench.run(text, four_jobs).took < 40 * 15s / 3
+}
+
 type Letter = a | b | c
 type Milliseconds = Int where 0 <= it <= 4000
 type FewJobs = Int where 1 <= it <= 5
