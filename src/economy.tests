@@ -1,4 +1,4 @@
-// Checks that several healthy checkers weigh reloading against idle time, on trees of many shapes.
+// Checks that several checkers weigh reloading against idle time, on trees of many shapes.
 // The limits come from the work that's in the tree, and not from the router's estimates.
 import ./bench { Record, one_job }
 import ./dispatcher { Policy }
@@ -120,6 +120,43 @@ test "a shared beginning is reloaded only as often as the work beneath it is wor
   helpers = workload.reloading_ms(run) / (length * load_ms)
   leaf_ms = max(goal_ms, guessed_goal_ms) + if has_own_assumptions { load_ms + 1 } else { 0 }
   expect helpers == 0 or weight * length * load_ms <= leaf_ms + leaves * leaf_ms / helpers
+}
+
+type Trouble = hang | crash | babble
+type SlowMilliseconds = Int where 1 <= it <= 9000
+type FewJobs = Int where 2 <= it <= 4
+type LowWeight = Int where 0 <= it <= 2
+
+test "work is shared even if each piece of it costs a checker" (
+  trouble: Trouble,
+  is_in_assumption: Bool,
+  load_ms: SlowMilliseconds,
+  trouble_ms: Milliseconds,
+  jobs: FewJobs,
+  weight: LowWeight,
+) {
+  set_time_limit(120s)
+  leaves = 60
+  var text = "assume shared {load_ms} ok\n"
+  for leaf in 0..leaves {
+    statement = "t{leaf} {trouble_ms} {trouble.name}"
+    text.add(
+      if is_in_assumption {
+        " assume {statement}\n  goal g{leaf}: g 1 proved\n"
+      } else {
+        " goal g{leaf}: {statement}\n"
+      }
+    )
+  }
+
+  policy = Policy { ..one_job, load_timeout: 10s, reload_weight: weight }
+  alone = bench.run(text, policy).took
+
+  // Beyond an even share, it takes a leaf to learn what they cost and one to even out at the end.
+  // And each checker may stay idle to save a reload, which is less than a leaf.
+  extra_leaves = 2 + weight * (jobs - 1)
+  expect bench.run(text, Policy { ..policy, jobs }).took
+    <= alone / jobs + alone / leaves * extra_leaves
 }
 
 test "with weight 0, every checker takes its share of a chain's goals" (
