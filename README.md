@@ -49,7 +49,7 @@ It reads requests on standard input, answers each with one flushed line that rep
 A note for the report may follow a verdict or a rejection. Blank lines and those that begin with `#` are ignored, and standard error is passed through. A checker that prints anything else, or runs out of time, is killed along with all that it started. A new one then reloads what the remaining goals need.
 
 ## How goals are routed
-A checker first takes the work that it can reach by retracting the fewest assumptions. It repeats another's loads only if that saves enough waiting, judged by the times measured so far, and otherwise it stays idle. On a long chain of assumptions, it weighs replaying the whole chain against the time that sharing its goals would save. A request that's overdue is expected to take longer still, so goals behind a stuck checker get help. src/routing.stet has the policy.
+A checker first takes the work that it can reach by retracting the fewest assumptions. It repeats another's loads only if that saves enough waiting, judged by the times measured so far, and otherwise it stays idle. On a long chain of assumptions, it weighs replaying the whole chain against the time that sharing its goals would save. A request that's overdue is expected to take longer still, so goals behind a stuck checker get help. A goal or an assumption that crashes or times out is timed too, along with the reloading that it causes. src/routing.stet has the policy.
 
 ## What's proved, and what's tested
 The checker is trusted to do what it says. The proofs are about the program's record of a run, and about calls that return. Carrying bytes, exits and times between that record and the right processes is only tested, and so is the wording of requests and report lines. These are proved:

@@ -177,7 +177,7 @@ fn Bench.advance(edit self, edit state: Dispatcher) {
     for line in output.lines { state.hear(slot, line, @now) }
     if output.exits {
       _ = @checkers.swap_remove(slot)
-      state.note_end(slot, "crashed")
+      state.note_end(slot, "crashed", @now)
     }
   }
 }

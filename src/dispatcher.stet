@@ -291,7 +291,7 @@ pub fn Dispatcher.hear(edit self, slot: SlotId, line: Str, now: Duration) {
   :running(checker) = edit @slots[slot] else return
   if protocol.is_comment(line) { return }
   (some(request), some(reply)) =
-    (checker.session.pending, protocol.parse_reply(line)) else return @kill(slot, stray(line))
+    (checker.session.pending, protocol.parse_reply(line)) else return @kill(slot, stray(line), now)
 
   took = now - checker.asked_at
   match checker.session.hear(reply) {
@@ -304,17 +304,17 @@ pub fn Dispatcher.hear(edit self, slot: SlotId, line: Str, now: Duration) {
     :proved(goal) => @ledger.settle(goal, :proved(reply.note))
     :refuted(goal) => @ledger.settle(goal, :refuted(reply.note))
     :gave_up(goal) => @ledger.settle(goal, :gave_up(reply.note))
-    :off_protocol => return @kill(slot, stray(line))
+    :off_protocol => return @kill(slot, stray(line), now)
   }
 
   @timings.record(request, took, @goals)
 }
 
 // Notes that a slot's process is gone, or never started. `how` finishes "the checker ...".
-pub fn Dispatcher.note_end(edit self, slot: SlotId, how: Str) {
+pub fn Dispatcher.note_end(edit self, slot: SlotId, how: Str, now: Duration) {
   claim @follows_loss(old self, (old @slots)[Int(slot)], :ended(how))
 
-  if @slots[slot] is :running(_) { @recover(slot, :ended(how)) }
+  if @slots[slot] is :running(_) { @recover(slot, :ended(how), now) }
   @slots[slot] = :vacant
 }
 
@@ -336,7 +336,7 @@ pub fn Dispatcher.enforce_limits(edit self, now: Duration) {
     invariant every goal: GoalId { @follows_timeouts(old self, goal, now) }
 
     slot = SlotId(index)
-    if @deadline(slot) is some(deadline) and now >= deadline { @kill(slot, :timed_out) }
+    if @deadline(slot) is some(deadline) and now >= deadline { @kill(slot, :timed_out, now) }
   }
 }
 
@@ -444,14 +444,14 @@ fn Dispatcher.note_load(edit self, slot: SlotId, context: ContextId) {
 
 fn stray(line: Str) -> Fault { :off_protocol(printf.replace_control_chars(line)) }
 
-fn Dispatcher.kill(edit self, slot: SlotId, fault: Fault) {
+fn Dispatcher.kill(edit self, slot: SlotId, fault: Fault, now: Duration) {
   @orders.push(:kill(slot))
-  @recover(slot, fault)
+  @recover(slot, fault, now)
 }
 
 // Blames a checker's loss on what it was doing. Its replacement is routed like any new checker,
 // which rebuilds as much of the context as the remaining goals need.
-fn Dispatcher.recover(edit self, slot: SlotId, fault: Fault) {
+fn Dispatcher.recover(edit self, slot: SlotId, fault: Fault, now: Duration) {
   claim @slots[slot] is :dying(_) and @slots == (old @slots).with_item_at(Int(slot), @slots[slot])
   claim @follows_loss(old self, (old @slots)[Int(slot)], fault)
 
@@ -465,6 +465,10 @@ fn Dispatcher.recover(edit self, slot: SlotId, fault: Fault) {
   :running(lost) = copy @slots[slot] else panic("only a running checker is lost")
   @slots[slot] = :dying(lost.reach())
   @effort.losses += 1
+  if lost.session.pending is some(request) {
+    @timings.record_loss(request, now - lost.asked_at, lost.session.held, @goals)
+  }
+
   match lost.session.pending {
     some(:attempt(goal)) => {
       @goal_faults.get_or_insert(goal, 0) += 1

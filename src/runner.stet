@@ -86,7 +86,7 @@ fn Processes.pass_on_events(edit self, edit state: Dispatcher, now: Duration) ->
         state.hear(slot, line, now)
       }
       // A last line with no ending is left unread, since the crash may have cut it short.
-      :exited(slot, ending) => state.note_end(slot, describe(ending.status))
+      :exited(slot, ending) => state.note_end(slot, describe(ending.status), now)
       :error(_, _) | :writable(_) => {}
     }
   }

@@ -37,10 +37,32 @@ pub fn Timings.record(edit self, request: Request, took: Duration, goals: Tree) 
     :attempt(goal) => for context in goals.needs(goal) { @samples[context].goals_beneath.add(took) }
     :load(loaded) => {
       @samples[loaded].own_loads.add(took)
-      for context in goals.path(loaded) {
-        if context != loaded { @samples[context].loads_beneath.add(took) }
-      }
+      @record_above(loaded, took, goals)
     }
+  }
+}
+
+// A request that loses its checker holds up the work behind it until the stack is rebuilt too.
+pub fn Timings.record_loss(
+  edit self,
+  request: Request,
+  took: Duration,
+  held: [ContextId],
+  goals: Tree,
+) {
+  cost = took + held.sum(context => @predict(:load(context), goals))
+  match request {
+    :retract => {}
+    :attempt(_) => @record(request, cost, goals)
+
+    // That says nothing of how long this assumption takes when it does load.
+    :load(context) => @record_above(context, cost, goals)
+  }
+}
+
+fn Timings.record_above(edit self, loaded: ContextId, took: Duration, goals: Tree) {
+  for context in goals.path(loaded) {
+    if context != loaded { @samples[context].loads_beneath.add(took) }
   }
 }
 
