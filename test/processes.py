@@ -17,6 +17,8 @@ for line in sys.stdin:
     answer = "ok"
     if command == "assume" and words == ["bad"]:
         answer = "rejected"
+    elif command == "assume" and words in [["wordy"], ["stray"]]:
+        answer = ("rejected " if words == ["wordy"] else "") + "x" * 100_000
     elif command == "assume":
         stack += words
     elif command == "retract":
@@ -191,6 +193,13 @@ def test_a_huge_line_is_cut_and_takes_little_memory():
     assert line == "proved g0: " + "x" * (2**20 - len("2 proved ")) + "...\n"
     peak_kilobytes = int(status.split("VmHWM:")[1].split()[0])
     assert peak_kilobytes < 100_000, peak_kilobytes
+
+
+def test_a_long_message_is_not_multiplied_by_the_goals_that_it_blocks():
+    for assumption in ["wordy", "stray"]:
+        lines = finish(start([("check", [assumption])] * 2000))
+        assert len(lines) == 2000 and all("blocked" in line and "xxx" in line for line in lines)
+        assert sum(map(len, lines)) < 10_000_000
 
 
 def test_a_line_that_never_ends_is_a_timeout():
