@@ -1,11 +1,16 @@
 // What has become of each goal.
 import ./tree { ContextId, GoalId, Tree }
 
+const max_excerpt_bytes = 2000
+
+// A checker's words, short enough to repeat for each of thousands of blocked goals.
+pub type Excerpt = Text where it.size <= max_excerpt_bytes
+
 // How a checker was lost. `:ended` says how its process ended, and `:off_protocol` has its line.
-pub type Fault = timed_out | ended(Text) | off_protocol(Text)
+pub type Fault = timed_out | ended(Text) | off_protocol(Excerpt)
 
 // Why a context can't be loaded.
-pub type Obstacle = rejected(Text) | fault(Fault)
+pub type Obstacle = rejected(Excerpt) | fault(Fault)
 
 // All but the first two are reported as unknown. The texts are the checker's notes.
 pub type Outcome =
