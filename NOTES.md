@@ -18,7 +18,7 @@
 - A time limit starts once the request is written, and a reply that's waiting when it ends counts. So suspending a run times out no checker that answers meanwhile, unless its request or reply is too large for a pipe.
 - A goal that times out isn't retried. One whose checker crashes or breaks the protocol is, up to `--retries` times.
 - A whole reply that's read before its checker is killed counts, even if the checker then crashes. A line with no ending doesn't count.
-- Only the first 1 MiB of a checker's line is kept. A longer one still counts once it ends, and its note ends in `...`.
+- Only the first 1 MiB of a checker's line is kept. A longer one still counts once it ends, and its note ends in `...`. A rejection's note or a stray line is cut to 2,000 bytes, since it may be repeated for many goals.
 - A rejection isn't retried. It blocks the goals that are still waiting beneath the assumption, and leaves alone any that a checker which accepted it has tried or is trying. If one of those has to be retried, the assumption is loaded again for it.
 - A start or an assumption that crashes or times out more than `--retries` times in a row is left to the checkers that already have it or are on their way. If none has it or is loading it, the goals waiting beneath it are unknown. But if another checker had it when the last try began, there may have been no room for both, so it gets one more try when they're all gone.
 - A checker that exits or prints a stray line together with its `ok` has failed that start or assumption. If that comes later, it counts against the next request.

@@ -2,7 +2,7 @@
 // knows nothing about processes or clocks, and `now` is always the time since the run began.
 import printf
 import ./backlog { Backlog }
-import ./ledger { Fault, Ledger, Obstacle, Outcome, State }
+import ./ledger { Fault, Ledger, Obstacle, Outcome, State, excerpt }
 import ./protocol { Reply, Request }
 import ./routing { Position, ReloadWeight, Situation }
 import ./session { Session }
@@ -174,7 +174,7 @@ spec fn Dispatcher.follows_reply(
     (some(:attempt(goal)), :refuted) => @settles_only(before, goal, :refuted(reply.note))
     (some(:attempt(goal)), :unknown) => @settles_only(before, goal, :gave_up(reply.note))
     (some(:load(context)), :rejected) if context != root =>
-      @blocks_only(before, context, :rejected(reply.note))
+      @blocks_only(before, context, :rejected(excerpt(reply.note)))
     (some(:load(_) | :retract), :ok) => @ledger == before.ledger
     else => @follows_loss(before, :running(asked), fault)
   }
@@ -299,7 +299,7 @@ pub fn Dispatcher.hear(edit self, slot: SlotId, line: Str, now: Duration) {
       earlier_faults = @load_faults.swap_remove(context) else 0
       checker.just_loaded = Loaded { context, earlier_faults }
     }
-    :rejected(context) => @block(context, :rejected(reply.note))
+    :rejected(context) => @block(context, :rejected(excerpt(reply.note)))
     :retracted => {}
     :proved(goal) => @ledger.settle(goal, :proved(reply.note))
     :refuted(goal) => @ledger.settle(goal, :refuted(reply.note))
@@ -442,7 +442,7 @@ fn Dispatcher.note_load(edit self, slot: SlotId, context: ContextId) {
   checker.had_rival = had_rival
 }
 
-fn stray(line: Str) -> Fault { :off_protocol(printf.replace_control_chars(line)) }
+fn stray(line: Str) -> Fault { :off_protocol(excerpt(printf.replace_control_chars(line))) }
 
 fn Dispatcher.kill(edit self, slot: SlotId, fault: Fault, now: Duration) {
   @orders.push(:kill(slot))

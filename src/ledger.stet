@@ -1,10 +1,18 @@
 // What has become of each goal.
+import ./lines { cut_mark }
 import ./tree { ContextId, GoalId, Tree }
 
 const max_excerpt_bytes = 2000
 
 // A checker's words, short enough to repeat for each of thousands of blocked goals.
 pub type Excerpt = Text where it.size <= max_excerpt_bytes
+
+pub fn excerpt(words: Str) -> Excerpt {
+  claim if words.size <= max_excerpt_bytes { result == words }
+
+  if words.size <= max_excerpt_bytes { return words }
+  words.first_bytes(max_excerpt_bytes - cut_mark.size) + cut_mark
+}
 
 // How a checker was lost. `:ended` says how its process ended, and `:off_protocol` has its line.
 pub type Fault = timed_out | ended(Text) | off_protocol(Excerpt)

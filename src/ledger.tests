@@ -34,3 +34,6 @@ test "an interruption keeps the outcomes so far" {
   expect ledger.state(GoalId(1)) == :settled(:proved(""))
   expect ledger.states.count(state => state is :settled(:interrupted)) == 4
 }
+
+expect excerpt("é".repeat(1000)) == "é".repeat(1000)
+expect excerpt("é".repeat(1001)) == "é".repeat(998) + "..."

@@ -7,7 +7,7 @@ pub type Splitter { max_bytes: Size, start: List<u8> = [], is_cut: Bool = false 
   claim every method { @max_bytes == old @max_bytes }
 
 // This also keeps a cut from making a valid reply, as it might of "7 provedness".
-const cut_mark = "..."
+pub const cut_mark = "..."
 
 pub fn Splitter.new(max_bytes: Size) -> Splitter { Splitter { max_bytes } }
 
