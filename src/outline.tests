@@ -50,6 +50,8 @@ expect parse(each("assume", "goal g: ", "assume a\r9 retract")) fails InvalidLin
   mistake: :bad_statement,
 }
 
+expect parse("# saved with CR endings\rgoal g: false\r") fails InvalidLine { line: 1, .. }
+
 type Letter = a | b | c
 
 test "lists of assumptions read back as they were written" (lists: List<List<Letter>>) {
