@@ -89,6 +89,27 @@ test "blocks of any width end where their indent does" (edits: List<Edit>) {
   expect sequents(text) == expected
 }
 
+type Kind = comment | assumption | goal
+
+test "what an editor may show as a line is read as one, or refused" (kinds: List<Kind>) {
+  ending = each("\r\n", "\r", "\u{b}", "\u{c}", "\u{85}", "\u{2028}", "\u{2029}")
+  var lines = List<Text>()
+  for number, kind in kinds {
+    lines.push(match kind {
+      :comment => "# note"
+      :assumption => "assume a"
+      :goal => "goal g{number}: x"
+    })
+  }
+
+  found = sequents(lines.join(ending)) catch _ {
+    expect ending != "\r\n"
+    return
+  }
+
+  expect found == sequents(lines.join("\n"))
+}
+
 test "any line is read or refused" (indent: u8, rest: Text) {
   start = each("", "assume ", "goal ", "goal g:")
   _ = parse("assume a\n{" ".repeat(indent % 3)}{start}{rest}") catch e { expect e.line >= 2 }
