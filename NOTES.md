@@ -24,4 +24,5 @@
 - A checker that exits or prints a stray line together with its `ok` has failed that start or assumption. If that comes later, it counts against the next request.
 - Until one of each has been timed, a goal and a start are expected to take 100 ms, and an assumption 1 s. So quicker goals may get more helpers at first than they're worth.
 - Checkers are started only as they're needed. At the end they have one second to exit after their input closes. After a signal or a timeout they're killed at once.
+- The lines in a file of goals end with LF or CR LF. Any other line break inside a statement or a comment is refused.
 - A file with no goals prints no verdicts, and exits with 0.

@@ -3,7 +3,7 @@
 //     assume p
 //       assume p -> q
 //         goal modus-ponens: q
-import ./tree { Assumption, ContextId, Goal, Statement, Tree, root }
+import ./tree { Assumption, ContextId, Goal, Statement, Tree, has_line_break, root }
 
 pub table Mistake | message: LogLine {
   unknown_keyword | "expected `assume STATEMENT` or `goal NAME: STATEMENT`"
@@ -11,7 +11,8 @@ pub table Mistake | message: LogLine {
   stray_indent    | "this line isn't beneath an assumption or level with the lines before it"
   bad_name        | "a goal needs a one-word name, and then a colon"
   repeated_name   | "an earlier goal has this name"
-  bad_statement   | "a statement can't be empty or hold a control character"
+  bad_statement   | "a statement can't be empty, or hold a control character or a line break"
+  bad_comment     | "a comment has to end with LF or CR LF, and not another kind of line break"
 }
 
 pub data InvalidLine { line: Int, mistake: Mistake }
@@ -29,7 +30,7 @@ type Parser {
 pub fn parse(text: Str) -> Tree {
   var parser = Parser { tree: Tree.new() }
   for index, line in text.lines() {
-    if line.is_blank() or line.trim_start().starts_with("#") { continue }
+    if line.is_blank() { continue }
     parser.add_line(line, index + 1) catch mistake { fail InvalidLine { line: index + 1, mistake } }
   }
 
@@ -37,6 +38,11 @@ pub fn parse(text: Str) -> Tree {
 }
 
 fn Parser.add_line(edit self, line: Str, number: Int) {
+  if line.trim_start().starts_with("#") {
+    if has_line_break(line.trim()) { fail Mistake.bad_comment }  // It could be hiding a goal.
+    return
+  }
+
   indent = line.skip(0, " ")
   if line.get(indent) == '\t' { fail Mistake.tab_in_indent }
   context = @move_to_indent(indent)

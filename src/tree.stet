@@ -3,9 +3,15 @@
 pub type ContextId = index of Tree.contexts
 pub type GoalId = index of Tree.goals
 
+// Whether an editor or a checker might take the text for more than one line.
+pub fn has_line_break(text: Str) -> Bool {
+  text.chars.any(char => char is '\n'..='\r' | '\u{85}' | '\u{2028}' | '\u{2029}')
+}
+
 // An assumption or a goal in the checker's language. A control character could end the request's
 // line early, and the checker would take the rest for another request.
-pub type Statement = Text where it.size > 0 and it.bytes.all(byte => byte >= ' ' or byte == '\t')
+pub type Statement = Text
+  where it.size > 0 and it.bytes.all(byte => byte >= ' ' or byte == '\t') and not has_line_break(it)
 
 pub data Assumption { statement: Statement, line: Int }
 pub data Goal { name: Text, statement: Statement, context: ContextId }
