@@ -119,6 +119,17 @@ pub type Dispatcher {
     }
   }
 
+  // A checker's stack is never forgotten while it's in use, and one that's lost isn't used again.
+  claim every method except [hear, note_end, interrupt] {
+    every at in 0..@slots.size {
+      match ((old @slots)[at], @slots[at]) {
+        (:running(before), :running(after)) => after.session.held == before.session.held
+        (:vacant, _) | (_, :dying(_)) => true
+        else => false
+      }
+    }
+  }
+
 // The backlog has exactly the goals that the ledger says are waiting.
 spec fn indexes_waiting(backlog: Backlog, states: [State], goals: Tree) -> Bool {
   backlog.fits(goals)
@@ -197,6 +208,15 @@ spec fn Dispatcher.is_overdue(self, request: Request, limit: Duration, now: Dura
     slot is :running(checker)
       and checker.session.pending == request
       and now >= checker.sent_at + limit
+  }
+}
+
+spec fn Slot.is_in_time(self, policy: Policy, now: Duration) -> Bool {
+  :running(checker) = self else return true
+  match checker.session.pending {
+    some(:attempt(_)) => now < checker.sent_at + policy.goal_timeout
+    some(:load(_) | :retract) => now < checker.sent_at + policy.load_timeout
+    none => true
   }
 }
 
@@ -288,6 +308,18 @@ pub fn Dispatcher.hear(edit self, slot: SlotId, line: Str, now: Duration) {
     @ledger == old @ledger
   }
 
+  // A stack changes by just what its own checker acknowledges.
+  claim @slots == (old @slots).with_item_at(Int(slot), @slots[slot])
+  claim if (old @slots)[Int(slot)] is :running(before) and @slots[slot] is :running(after) {
+    held = before.session.held
+    is_ok = not protocol.is_comment(line) and protocol.parse_reply(line)?.answer == :ok
+    match before.session.pending {
+      some(:load(context)) if is_ok => after.session.held == held + [context]
+      some(:retract) if is_ok => after.session.held == held[..held.size - 1]
+      else => after.session.held == held
+    }
+  }
+
   :running(checker) = edit @slots[slot] else return
   if protocol.is_comment(line) { return }
   (some(request), some(reply)) =
@@ -313,6 +345,7 @@ pub fn Dispatcher.hear(edit self, slot: SlotId, line: Str, now: Duration) {
 // Notes that a slot's process is gone, or never started. `how` finishes "the checker ...".
 pub fn Dispatcher.note_end(edit self, slot: SlotId, how: Str, now: Duration) {
   claim @follows_loss(old self, (old @slots)[Int(slot)], :ended(how))
+  claim @slots == (old @slots).with_item_at(Int(slot), :vacant)
 
   if @slots[slot] is :running(_) { @recover(slot, :ended(how), now) }
   @slots[slot] = :vacant
@@ -330,8 +363,10 @@ pub fn Dispatcher.interrupt(edit self) {
 // Gives up on the checkers that were out of time at `now`. Replies up to then must have been heard.
 pub fn Dispatcher.enforce_limits(edit self, now: Duration) {
   claim every goal: GoalId { @follows_timeouts(old self, goal, now) }
+  claim every slot in @slots { slot.is_in_time(@policy, now) }
 
   for index in 0..@slots.size {
+    invariant every done in 0..index { @slots[done].is_in_time(@policy, now) }
     invariant every later in index..@slots.size { @slots[later] == (old @slots)[later] }
     invariant every goal: GoalId { @follows_timeouts(old self, goal, now) }
 
@@ -445,6 +480,8 @@ fn Dispatcher.note_load(edit self, slot: SlotId, context: ContextId) {
 fn stray(line: Str) -> Fault { :off_protocol(excerpt(printf.replace_control_chars(line))) }
 
 fn Dispatcher.kill(edit self, slot: SlotId, fault: Fault, now: Duration) {
+  claim @orders == old @orders + [:kill(slot)]
+
   @orders.push(:kill(slot))
   @recover(slot, fault, now)
 }
@@ -513,6 +550,11 @@ fn Dispatcher.is_out_of_retries(self, context: ContextId) -> Bool {
 }
 
 fn Dispatcher.is_held_or_loading(self, context: ContextId) -> Bool {
+  // A checker that's trying a goal beneath the context is sure to count.
+  claim result or every goal: GoalId, _ in @goals.goals {
+    if @state(goal) is some(:running) { not @goals.needs(goal).has(context) }
+  }
+
   @slots.any(slot => {
     slot is :running(checker)
       and (checker.session.held.has(context) or checker.session.pending == :load(context))

@@ -55,9 +55,8 @@ pub fn Report.summary(self, effort: Effort) -> Text {
 }
 
 pub fn Report.exit_code(self) -> u8 {
-  claim if result == 0 {
-    every given in @verdicts { given is :proved }
-  }
+  claim (result == 0) == (not @lacked_checker and @verdicts.all(given => given is :proved))
+  claim (result == 2) == @lacked_checker and result <= 2
 
   if @lacked_checker { 2 } else if @verdicts.all(given => given is :proved) { 0 } else { 1 }
 }

@@ -144,4 +144,8 @@ pub fn Tree.add_goal(edit self, goal: Goal) {
 pub fn Tree.path(self, context: ContextId) -> [ContextId] { @contexts[context].path }
 
 // What a checker has to hold, from the bottom of its stack to the top, to try `goal`.
-pub fn Tree.needs(self, goal: GoalId) -> [ContextId] { @path(@goals[goal].context) }
+pub fn Tree.needs(self, goal: GoalId) -> [ContextId] {
+  claim result.map(step => @statement(step)) == @statements(@goals[goal].context)
+
+  @path(@goals[goal].context)
+}
