@@ -57,11 +57,13 @@ The checker is trusted to do what it says. The proofs are about the program's re
 - A goal is sent only when the stack on record is exactly the goal's list of assumptions, and that record changes only by what the checker has acknowledged. A step toward a goal never retracts from a beginning that the goal shares, and loads only the goal's next assumption.
 - A goal is recorded as proved or refuted just when the checker that's trying it answers with that word and that request's number. Nothing else makes such an outcome, and an outcome never changes. Every other outcome has the verdict unknown. Splitting output into lines, and recognizing every well-formed reply, are only tested.
 - A rejection blocks exactly the goals that are waiting beneath the assumption which that checker was loading. No goal is ever blocked by an assumption that isn't its own.
-- A crash, a timeout or a stray line affects only the goal that its checker was trying, or those waiting beneath the start or assumption that it was loading or had just loaded. A goal that times out isn't retried. That the time limits are enforced, and that retries add up over a run, are only tested.
+- A crash, a timeout or a stray line affects only the goal that its checker was trying, or those waiting beneath the start or assumption that it was loading or had just loaded. A goal that times out isn't retried, and a check of the time limits leaves no request overdue. That those checks come on time, and that retries add up over a run, are only tested.
 - The index of waiting goals has exactly the goals that are waiting, and a running goal is with exactly one checker. A run counts as finished just when every goal has an outcome, and an interruption gives one to the rest. The index's counts for each branch, which guide routing, are only tested.
 - What's kept of an unfinished line never exceeds its limit.
 
 That routing chooses a goal which is still waiting is checked at run time. It's only tested that every run ends and prints each goal once, that routing is economical, and that no process is left behind:
 - With generated checkers that crash, hang and babble, every outcome, including unknown, has to follow from what they did with that goal or its own assumptions.
+- If licenses or memory leave room for fewer checkers than `--jobs`, generated goals have to get the outcomes that they would with one.
+- Goals and assumptions that keep losing their checkers have to be shared among the jobs.
 - One healthy checker loads each shared assumption once. With up to 16, generated trees with uniform times have to finish within a limit that grows with `--reload-weight`. Reloading is held to the weight on chains and under one shared beginning. On other trees it's only tested to stop when the weight is high enough.
-- Real processes get 20,000 goals, a chain of 2,000 assumptions, a 300 MB line and signals.
+- Real processes get 20,000 goals, a chain of 2,000 assumptions, a 300 MB line, signals and suspensions.
