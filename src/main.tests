@@ -110,3 +110,49 @@ test "bad input is refused before any checker starts" with scenarios {
     expect Exec.calls.is_empty()
   })
 }
+
+test "a name may hold colons, and so may its statement" with scenarios {
+  with_tool(() => {
+    Exec.register("checker", Script {
+      steps: [
+        :read_until("1 hello\n"),
+        :stdout("1 ok\n"),
+        :read_until("2 assume "),
+        :stdout("2 ok\n"),
+        :read_until("3 try "),
+        :stdout("3 proved\n"),
+        :read_until("4 try "),
+        :stdout("4 proved\n"),
+        :read_until("5 try "),
+        :stdout("5 proved\n"),
+        :read_until("6 try "),
+        :stdout("6 proved w\n"),
+        :read_to_end,
+      ],
+    })
+
+    input = """
+      assume n: Nat
+        goal Nat::add: x
+        goal Nat::mul: forall y: Nat, y::nil
+        goal Nat : z
+        goal file.c:12:7:\tw
+      """
+    expect run_command("-j 1 checker", input: input).stdout
+      == "proved Nat::add\nproved Nat::mul\nproved Nat\nproved file.c:12:7: w\n"
+    expect Exec.stdin_of(0)
+      == "1 hello\n2 assume n: Nat\n3 try x\n4 try forall y: Nat, y::nil\n5 try z\n6 try w\n"
+  })
+}
+
+test "a goal with no space after its colon is refused before any checker starts" with scenarios {
+  with_tool(() => {
+    Exec.register("checker", Script {})
+    expect run_command("checker", input: "goal fine: x\ngoal g:x\n") == CommandResult {
+      exit_code: 2,
+      stderr: "warmstack: line 2: a goal's name ends with a colon, and the colon needs a space after it\n",
+    }
+
+    expect Exec.calls.is_empty()
+  })
+}

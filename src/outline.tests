@@ -45,6 +45,11 @@ expect parse(each("goal x", "goal : x", "goal a b: x")) fails InvalidLine {
 
 expect parse("goal g: x\ngoal g: y") fails InvalidLine { line: 2, mistake: :repeated_name }
 
+expect parse("goal Nat::add: x\ngoal Nat::mul: y\ngoal Nat::add: z") fails InvalidLine {
+  line: 3,
+  mistake: :repeated_name,
+}
+
 expect parse(each("assume", "goal g: ", "assume a\r9 retract")) fails InvalidLine {
   line: 1,
   mistake: :bad_statement,
