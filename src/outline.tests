@@ -70,6 +70,41 @@ test "lists of assumptions read back as they were written" (lists: List<List<Let
   expect sequents(text) == expected
 }
 
+table Piece | text: Str {
+  letter    | "é"
+  colon     | ":"
+  space     | " "
+  tab       | "\t"
+}
+
+fn spell(pieces: [Piece]) -> Text { pieces.map(piece => piece.text).join("") }
+
+test "any one-word name and any statement read back as they were written" (
+  goals: List<(List<Piece>, List<Piece>)>,
+) {
+  separator = each(": ", ":\t", " \t:\t ")
+  var text = "", names = Set<Text>(), expected = List<Text>()
+  for (name_pieces, statement_pieces) in goals {
+    name = spell(name_pieces.filter(piece => piece is :letter | :colon))
+    statement = spell(statement_pieces)
+    if name.is_empty() or statement.is_blank() or not names.add(name) { continue }
+    text.add("goal  {name}{separator}{statement}\n")
+    expected.push("{name}:  |- {statement.trim()}")
+  }
+
+  expect sequents(text) == expected
+}
+
+test "a goal is read only if a space or a tab follows the colon after its name" (
+  pieces: List<Piece>,
+) {
+  written = "g{spell(pieces)}x"
+  parsed = parse("goal {written}") catch _ { return }
+  rest = written.trim_prefix(parsed.goals[0].name).trim_start()
+  expect rest.starts_with(": ") or rest.starts_with(":\t")
+  expect rest[1..].trim() == parsed.goals[0].statement
+}
+
 type Width = Int where 1 <= it <= 4
 type Edit = open(Letter, Width) | close | goal | comment(Width)
 
