@@ -7,7 +7,6 @@
 - Should helpers wait until a goal has been timed? Today they go on a guess of 100 ms. With 16 jobs, 5,000 goals of 1 ms under a 10 s assumption get 150 s of reloading to save 5 s. Waiting would avoid that, but add up to a load's time to each run that does need helpers.
 - Should recent goals count for more than earlier ones? Today the mean predicts the rest, so 24 goals of 15 s that follow 3,000 quick ones under a 10 s assumption get no help. Following recent times would help them, but would also reload for a few slow goals among quick ones.
 - Should a goal's last retry go to a new checker? Today any may get it. If checkers exit just after a verdict, the next goal can use up its retries on ones that never read it. A new checker would rule that out, at the cost of a reload.
-- Should a goal's name be able to hold a colon? Today it ends at the first, so `goal Nat::add: x` is named `Nat` and tries `:add: x`. Ending it at a colon and a space would refuse `goal g:x`.
 
 ## Rules that must always hold
 1. A goal is tried only under exactly its own assumptions, in order, with none left over from another.
@@ -16,6 +15,7 @@
 4. Every goal is reported exactly once, and the run ends, however the checkers behave.
 5. On its way to a goal, a checker never undoes the beginning that they share, and never loads an assumption that the goal lacks.
 6. No checker, and nothing that a checker started, is left running afterward.
+7. The checker is asked exactly the statement that was written, and the verdict carries the goal's whole name.
 
 ## Other rules
 - Two assumptions are the same if their text is, apart from the space around it, and they follow the same assumptions. A blocked goal's message names the line where that assumption first appears.

@@ -13,7 +13,7 @@ Goals are indented beneath their assumptions, as in examples/weather.goals:
       assume not wet
         goal stays-dry: not rain
 
-Indent with spaces. A statement is one line in the checker's own language, each goal's name is one word that no other has, and a line that begins with `#` is a comment. Blocks that begin with the same assumptions share them, wherever they are in the file.
+Indent with spaces. A statement is one line in the checker's own language, and a line that begins with `#` is a comment. Each goal's name is one word that no other has. It ends at the first colon that's followed by a space or a tab, so `goal Nat::add: x` is named `Nat::add`, and `goal g:x` is refused. Blocks that begin with the same assumptions share them, wherever they are in the file.
 
     $ stet build -o tmp/warmstack
     $ tmp/warmstack --jobs 1 --goals examples/weather.goals python3 examples/truth_table.py

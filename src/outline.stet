@@ -9,6 +9,7 @@ pub table Mistake | message: LogLine {
   unknown_keyword | "expected `assume STATEMENT` or `goal NAME: STATEMENT`"
   tab_in_indent   | "indent with spaces, and not with tabs"
   stray_indent    | "this line isn't beneath an assumption or level with the lines before it"
+  no_separator    | "a goal's name ends with a colon, and the colon needs a space after it"
   bad_name        | "a goal needs a one-word name, and then a colon"
   repeated_name   | "an earlier goal has this name"
   bad_statement   | "a statement can't be empty, or hold a control character or a line break"
@@ -75,13 +76,14 @@ fn Parser.move_to_indent(edit self, indent: Int) -> ContextId {
 }
 
 fn parse_goal(text: Str, context: ContextId) -> Goal {
-  (label, some(statement)) = text.cut(':') else fail Mistake.bad_name
-  name = label.trim()
+  separators = [": ", ":\t"].filter_map(separator => text.find_bytes(separator))
+  colon = separators.min() else fail Mistake.no_separator
+  name = text[..colon].trim()
   if name.is_empty() or name.chars.any(char => char.is_space() or char.is_unsafe_to_print()) {
     fail Mistake.bad_name
   }
 
-  Goal { name, statement: parse_statement(statement), context }
+  Goal { name, statement: parse_statement(text[colon + 1..]), context }
 }
 
 fn parse_statement(text: Str) -> Statement {

@@ -38,7 +38,12 @@ expect parse("assume a\n  assume b\n goal g: x") fails InvalidLine {
   mistake: :stray_indent,
 }
 
-expect parse(each("goal x", "goal : x", "goal a b: x")) fails InvalidLine {
+expect parse(each("goal x", "goal g:x", "goal g:", "goal Nat::add x")) fails InvalidLine {
+  line: 1,
+  mistake: :no_separator,
+}
+
+expect parse(each("goal : x", "goal a b: x", "goal g:x y: z")) fails InvalidLine {
   line: 1,
   mistake: :bad_name,
 }
@@ -88,7 +93,10 @@ test "any one-word name and any statement read back as they were written" (
     name = spell(name_pieces.filter(piece => piece is :letter | :colon))
     statement = spell(statement_pieces)
     if name.is_empty() or statement.is_blank() or not names.add(name) { continue }
-    text.add("goal  {name}{separator}{statement}\n")
+
+    // A space after the name's own colon would end it there.
+    ending = if name.ends_with(":") { separator.trim_start() } else { separator }
+    text.add("goal  {name}{ending}{statement}\n")
     expected.push("{name}:  |- {statement.trim()}")
   }
 
