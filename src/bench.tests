@@ -57,6 +57,7 @@ type Output { due: Duration, lines: List<Text>, exits: Bool = false }
 type FakeChecker {
   has_started: Bool = false,
   stack: List<Text> = [],
+  verdicts: Size = 0,
   number: Text = "",
   output: Output? = none,
 }
@@ -74,18 +75,21 @@ type Bench {
   hello: Text,
   retract: Text,
   shortage: Shortage?,
+  lifespan: Size?,
 }
 
-// `hello` and `retract` are the statements that those two requests act out.
+// `hello` and `retract` are the statements that those two requests act out. A checker that has
+// given `lifespan` verdicts exits at its next request.
 pub fn run(
   text: Str,
   policy: Policy,
   hello: Str = "hello 1 ok",
   retract: Str = "retract 1 ok",
   shortage: Shortage? = none,
+  lifespan: Size? = none,
 ) -> Record {
   var state = Dispatcher.new(outline.parse(text), policy)
-  var bench = Bench { hello, retract, shortage }
+  var bench = Bench { hello, retract, shortage, lifespan }
   loop {
     for order in state.plan(bench.now) {
       match order {
@@ -127,7 +131,8 @@ fn Bench.receive(edit self, slot: SlotId, line: Str) {
   @times_seen.increment(statement)
   scripted =
     Act.from_name(words[min(1 + @times_seen[statement], words.size - 1)]) else panic("no such act")
-  act = if @has_room(slot, label) { scripted } else { Act.crash }
+  is_spent = @checkers[slot].verdicts == @lifespan
+  act = if @has_room(slot, label) and not is_spent { scripted } else { Act.crash }
 
   edit checker = @checkers[slot]
   expect checker.output is none
@@ -140,6 +145,10 @@ fn Bench.receive(edit self, slot: SlotId, line: Str) {
   if command == "assume" and act is :ok { checker.stack.push(label) }
   if command == "retract" { expect checker.stack.pop() is not none }
   if command == "try" { @attempts.push(Attempt { label, stack: checker.stack, act }) }
+  if command == "try" and act is :proved | :refuted | :unknown | :stutter | :quit | :ramble {
+    checker.verdicts += 1
+  }
+
   checker.number = number
   success = if command == "try" { "{number} proved" } else { "{number} ok" }
   checker.output = match act {

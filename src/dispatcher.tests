@@ -120,6 +120,23 @@ test "a checker that can't retract is replaced, at no cost to any goal" {
   expect run.outcomes == [proved, proved]
 }
 
+test "checkers that exit after one goal prove every goal" {
+  run = bench.run(family("a 1 ok", 200, 1), Policy { ..one_job, jobs: each(1, 8) }, lifespan: 1)
+  expect run.outcomes.count(outcome => outcome == proved) == 200
+}
+
+test "with no retries, a checker that exits after one goal costs the next" {
+  run = bench.run(family("a 1 ok", 3, 1), Policy { ..one_job, retries: 0 }, lifespan: 1)
+  expect run.outcomes == [proved, :fault(crashed), proved]
+}
+
+test "a goal that crashes every checker gets just its retries" {
+  text = "assume a 1 ok\n goal before: x 1 proved\n goal bad: bad 1 crash\n goal after: y 1 proved"
+  run = bench.run(text, Policy { ..four_jobs, retries: 2 })
+  expect run.outcomes == [proved, :fault(crashed), proved]
+  expect run.attempts.count(attempt => attempt.label == "bad") == 3
+}
+
 test "unrelated families are spread out, and nothing is loaded twice" {
   run = bench.run(
     ["a", "b", "c", "d"].map(label => family("{label} 10000 ok", 50, 10)).join(""),

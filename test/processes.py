@@ -69,6 +69,14 @@ while read -r number command statement; do
 done
 """
 
+# It answers one goal, and exits at its next request.
+ONE_GOAL_CHECKER = r"""
+while read -r number command statement; do
+  [ -n "$spent" ] && exit 0
+  if [ "$command" = try ]; then echo "$number proved"; spent=1; else echo "$number ok"; fi
+done
+"""
+
 
 def start(goals, *options, stdout=subprocess.PIPE):
     """Each goal is an act and a list of assumptions."""
@@ -130,6 +138,13 @@ def test_a_timeout_kills_the_whole_tree_and_the_context_is_rebuilt():
     process = start([("hang", ["a", "b"]), ("check", ["a", "b"])], "-j", "1", "--timeout", "3s")
     assert finish(process) == ["unknown g0: the checker timed out", "proved g1"]
     assert Path("pids").read_text() and not hanging_processes()
+
+
+def test_checkers_that_exit_after_one_goal_prove_every_goal():
+    goals = "assume a\n" + "".join(f" goal g{n}: x\n" for n in range(200))
+    command = [os.environ["PROGRAM"], "--jobs", "8", "sh", "-c", ONE_GOAL_CHECKER]
+    run = subprocess.run(command, input=goals, stdout=subprocess.PIPE, text=True, timeout=120)
+    assert run.returncode == 0 and run.stdout == "".join(f"proved g{n}\n" for n in range(200))
 
 
 def test_a_suspended_run_blames_no_checker():
