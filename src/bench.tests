@@ -23,10 +23,11 @@ pub type Act =
   | quit
   | ramble
 
-pub data Attempt { label: Text, stack: List<Text>, act: Act }
+// A checker is fresh until it gives its first verdict.
+pub data Attempt { label: Text, stack: List<Text>, act: Act, is_fresh: Bool }
 
 // A hello or an assumption. `stack` is what the checker would hold after accepting it.
-pub data Load { stack: List<Text>, act: Act }
+pub data Load { stack: List<Text>, act: Act, is_fresh: Bool }
 
 pub data Record {
   goals: Tree,
@@ -136,15 +137,16 @@ fn Bench.receive(edit self, slot: SlotId, line: Str) {
 
   edit checker = @checkers[slot]
   expect checker.output is none
-  if command == "hello" { @loads.push(Load { stack: [], act }) }
+  is_fresh = checker.verdicts == 0
+  if command == "hello" { @loads.push(Load { stack: [], act, is_fresh }) }
   if command == "assume" {
-    @loads.push(Load { stack: checker.stack + ["{label}"], act })
+    @loads.push(Load { stack: checker.stack + ["{label}"], act, is_fresh })
   }
 
   if command == "hello" and act is :ok { checker.has_started = true }
   if command == "assume" and act is :ok { checker.stack.push(label) }
   if command == "retract" { expect checker.stack.pop() is not none }
-  if command == "try" { @attempts.push(Attempt { label, stack: checker.stack, act }) }
+  if command == "try" { @attempts.push(Attempt { label, stack: checker.stack, act, is_fresh }) }
   if command == "try" and act is :proved | :refuted | :unknown | :stutter | :quit | :ramble {
     checker.verdicts += 1
   }

@@ -266,6 +266,15 @@ fn expect_justified(run: Record, sequents: [Sequent], retries: Int) {
     expect (outcome is :fault(:ended(_) | :off_protocol(_))) == (failures > retries)
     expect attempts.size <= failures + 1 and outcome is not :interrupted
 
+    // Crashes only count if the last was on a fresh checker, unless those can't get to the goal.
+    if retries > 0 and failures > retries and not attempts[retries].is_fresh {
+      expect run.goals.needs(GoalId(number)).any(step => {
+        stack = run.stack(step)
+        failed = run.loads.filter(load => load.stack == stack and load.act is not :ok)
+        failed.size > retries and failed.any(load => load.is_fresh)
+      })
+    }
+
     :blocked(context, obstacle) = outcome else continue
     blocker = run.stack(context)
     expect own_stack.first_items(blocker.size) == blocker
@@ -273,6 +282,10 @@ fn expect_justified(run: Record, sequents: [Sequent], retries: Int) {
     expect match obstacle {
       :rejected(_) => acts.has(:rejected)
       :fault(_) => acts.count(act => act is not :ok) > retries
+    }
+
+    if retries > 0 and obstacle is :fault(:ended(_) | :off_protocol(_)) {
+      expect run.loads.last_where(load => load.stack == blocker)?.is_fresh == true
     }
   }
 }
@@ -316,6 +329,42 @@ test "having more jobs than there's room for changes no outcome" (
     } else {
       expect crowded.outcomes[number] == outcome
     }
+  }
+}
+
+type SomeRetries = Int where 1 <= it <= 2
+type Lifespan = Int where 1 <= it <= 3
+
+test "checkers that exit only after a verdict cost no goal, even if there's room for few" (
+  goals: List<(List<Letter>, Milliseconds)>,
+  jobs: FewJobs,
+  retries: SomeRetries,
+  lifespan: Lifespan,
+  room: Room,
+  start_ms: Milliseconds,
+  load_ms: Milliseconds,
+) {
+  set_time_limit(120s)
+  sequents = goals.map(((assumptions, time)) => Sequent {
+    assumptions,
+    time,
+    first: :proved,
+    later: :proved,
+  })
+
+  var text = "assume shared {load_ms} ok\n"
+  for line in outline_of(sequents, _ => "30 ok").lines() { text.add(" {line}\n") }
+  run = bench.run(
+    text,
+    Policy { ..one_job, jobs, retries, reload_weight: each(0, 1) },
+    hello: "hello {start_ms} ok",
+    shortage: Shortage { label: each("nothing", "hello", "shared"), room },
+    lifespan: lifespan,
+  )
+
+  for number, outcome in run.outcomes {
+    expect outcome == proved
+    expect run.attempts.count(attempt => attempt.label == "g{number}") <= retries + 1
   }
 }
 
