@@ -1,5 +1,6 @@
 // An index of the waiting goals, so that finding work never takes a search of the whole tree.
 import sorted { SortedMap, SortedSet }
+import ./protocol { Request }
 import ./tree { ContextId, GoalId, Tree, root }
 
 // What's waiting at one context and beneath it. A context is open while any goal waits there.
@@ -10,7 +11,9 @@ pub data Branch {
   open_descendants: Size = 0,
 }
 
-pub fn Branch.first_own_goal(self) -> GoalId? { @own_goals.first()?.key }
+pub fn Branch.first_own_goal(self, reserved: [Request] = []) -> GoalId? {
+  @own_goals.iter().first_where(entry => not reserved.has(:attempt(entry.key)))?.key
+}
 
 pub type Backlog { branches: SideTable<ContextId, Branch> }
   claim @branches.items.size > 0
@@ -104,11 +107,21 @@ pub fn Backlog.remove(edit self, goal: GoalId, goals: Tree) {
   }
 }
 
-// Returns the first goal that's met on the way down from `open`.
-pub fn Backlog.first_goal(self, open: ContextId) -> GoalId {
-  var context = open
-  loop {
-    if @at(context).first_own_goal() is some(goal) { return goal }
-    context = @at(context).open_children.first() else panic("an open context leads to a goal")
+// Returns the first goal that's met on the way down from `top`, without any of those requests.
+pub fn Backlog.first_goal(self, top: ContextId, reserved: [Request] = []) -> GoalId? {
+  var trail: List<ContextId> = [top], dead_ends = Set<ContextId>()
+  while trail.pop() is some(context) {
+    if not reserved.has(:load(context)) {
+      branch = @at(context)
+      if branch.first_own_goal(reserved) is some(goal) { return goal }
+      if branch.open_children.iter().first_where(child => not dead_ends.has(child)) is some(next) {
+        trail.extend([context, next])
+        continue
+      }
+    }
+
+    dead_ends.add(context)
   }
+
+  none
 }

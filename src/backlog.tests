@@ -18,8 +18,7 @@ const sample = """
 test "a context's own goals come before deeper ones" {
   goals = outline.parse(sample)
   var backlog = Backlog.new(goals), order = List<Int>()
-  while backlog.at(root).goal_count > 0 {
-    goal = backlog.first_goal(root)
+  while backlog.first_goal(root) is some(goal) {
     order.push(Int(goal))
     backlog.remove(goal, goals)
   }
@@ -45,4 +44,26 @@ test "the index agrees with a search of the whole tree" (changes: List<(GoalNumb
     expect backlog.at(id).open_descendants == below.size
     expect backlog.at(id).open_children.keys() == children.filter_map(child => child.path.last())
   }
+}
+
+test "the first goal is found that takes no reserved request" (
+  is_goal_reserved: [Bool; 5],
+  is_load_reserved: [Bool; 6],
+) {
+  goals = outline.parse(sample)
+  var reserved = List<Request>()
+  for at in 0..5 {
+    if is_goal_reserved[at] { reserved.push(:attempt(GoalId(at))) }
+  }
+
+  for at in 0..6 {
+    if is_load_reserved[at] { reserved.push(:load(ContextId(at + 1))) }
+  }
+
+  free = [3, 0, 1, 2, 4].map(number => GoalId(number)).filter(goal => {
+    not reserved.has(:attempt(goal))
+      and not goals.needs(goal).any(step => reserved.has(:load(step)))
+  })
+
+  expect Backlog.new(goals).first_goal(root, reserved) == free.first()
 }

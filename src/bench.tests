@@ -146,7 +146,10 @@ fn Bench.receive(edit self, slot: SlotId, line: Str) {
   if command == "hello" and act is :ok { checker.has_started = true }
   if command == "assume" and act is :ok { checker.stack.push(label) }
   if command == "retract" { expect checker.stack.pop() is not none }
-  if command == "try" { @attempts.push(Attempt { label, stack: checker.stack, act, is_fresh }) }
+  if command == "try" {
+    @attempts.push(Attempt { label, stack: checker.stack, act, is_fresh })
+  }
+
   if command == "try" and act is :proved | :refuted | :unknown | :stutter | :quit | :ramble {
     checker.verdicts += 1
   }

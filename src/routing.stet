@@ -26,7 +26,8 @@ pub data Situation {
   backlog: read Backlog,
   timings: read Timings,
   positions: [Position],
-  barred: [ContextId],  // contexts that keep failing to load, which are left to their holders
+  barred: [ContextId],       // contexts that keep failing to load, which are left to their holders
+  reserved: [Request] = [],  // requests that are kept for other checkers than these
   reload_weight: ReloadWeight,
 }
 
@@ -75,7 +76,7 @@ pub fn Situation.best_assignment(self) -> Assignment? {
   if @backlog.goal_count() == 0 { return none }
   first_idle = try @positions.find_where(position => position.request is none)
   if @positions.all(position => position.destination is none) {
-    return Assignment { position: first_idle, goal: @backlog.first_goal(root) }
+    return Assignment { position: first_idle, goal: try @backlog.first_goal(root, @reserved) }
   }
 
   crowds = @crowds()
@@ -103,6 +104,7 @@ fn Situation.is_worthwhile(self, opening: Opening, price: Price) -> Bool {
   if price.reloads == 0 and not opening.is_contested { return true }
   reloaded = @goals.path(opening.context).last_items(price.reloads)
   if @barred.any(context => reloaded.has(context)) { return false }
+  if @reserved.any(request => request is :load(context) and reloaded.has(context)) { return false }
   travel = @travel_time(price)
   if opening.wait - travel > travel * @reload_weight { return true }
 
@@ -204,21 +206,24 @@ fn Situation.openings(self, crowds: Map<ContextId, Crowd>) -> List<Opening> {
   var openings = List<Opening>()
   for context, crowd in crowds {
     branch = @backlog.at(context)
-    if branch.first_own_goal() is some(goal) {
+    if branch.first_own_goal(@reserved) is some(goal) {
       is_contested = branch.own_goals.size <= crowd.arriving
       openings.push(Opening { context, goal, wait: @goal_wait(context, crowd), is_contested })
     }
 
     if branch.open_children.size() == crowd.open_children { continue }
-    untouched = branch.open_children.iter().first_where(child => not crowds.has(child))
-      else panic("there are more open children than occupied ones")
-    wait = @branch_wait(context, crowd, untouched)
-    openings.push(Opening {
-      context,
-      goal: @backlog.first_goal(untouched),
-      wait,
-      partnership: @partnership(context, crowd, busy_count),
-    })
+    for child in branch.open_children.iter() {
+      if crowds.has(child) { continue }
+      goal = @backlog.first_goal(child, @reserved) else continue
+      openings.push(Opening {
+        context,
+        goal,
+        wait: @branch_wait(context, crowd, child),
+        partnership: @partnership(context, crowd, busy_count),
+      })
+
+      break
+    }
   }
 
   openings

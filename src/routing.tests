@@ -35,6 +35,7 @@ fn route(
   goal_time: Duration = 1s,
   reload_weight: ReloadWeight = 1,
   barred: [ContextId] = [],
+  reserved: [Request] = [],
 ) -> (Int, Text)? {
   var backlog = Backlog.new(goals), timings = Timings.new(goals)
   for id: GoalId, goal in goals.goals {
@@ -43,7 +44,7 @@ fn route(
 
   timings.record(:load(a), 10s, goals)
   timings.record(:attempt(GoalId(0)), goal_time, goals)
-  situation = Situation { goals, backlog, timings, positions, barred, reload_weight }
+  situation = Situation { goals, backlog, timings, positions, barred, reserved, reload_weight }
   chosen = try situation.best_assignment()
   (chosen.position, goals.goals[chosen.goal].name)
 }
@@ -96,6 +97,15 @@ test "a nearer checker overtakes one that has far to go" {
 test "a context that keeps failing to load is left to those that hold it" {
   expect route([trying_b1(1h), idle_at(d)], ["b2"], barred: [a]) is none
   expect route([trying_b1(1h), idle_at(c)], ["b2"], barred: [a]) == (1, "b2")
+}
+
+test "nobody is routed to a reserved goal, or through a reserved load" {
+  b2 = Request.attempt(GoalId(1))
+  position = each(vacant(), idle_at(a), idle_at(b), idle_at(d))
+  expect route([position], ["b2"], reserved: [b2]) is none
+  expect route([position], ["b2", "b3"], reserved: [b2]) == (0, "b3")
+  expect route([position], ["b2", "c1", "d1"], reserved: [b2, :load(c)]) == (0, "d1")
+  expect route([trying_b1(1h), idle_at(d)], ["b2"], reserved: [:load(b)]) is none
 }
 
 type ContextNumber = Int where 0 <= it <= 4
