@@ -6,7 +6,6 @@
 - SPEC.md weighs reloading against idle time, but doesn't say whose. Here a reload has to be worth either the longest that one goal might otherwise wait, or what it takes off the time to finish a whole branch. The first can spend more on reloading than it takes off the run. Should only the run's length count?
 - Should helpers wait until a goal has been timed? Today they go on a guess of 100 ms. With 16 jobs, 5,000 goals of 1 ms under a 10 s assumption get 150 s of reloading to save 5 s. Waiting would avoid that, but add up to a load's time to each run that does need helpers.
 - Should recent goals count for more than earlier ones? Today the mean predicts the rest, so 24 goals of 15 s that follow 3,000 quick ones under a 10 s assumption get no help. Following recent times would help them, but would also reload for a few slow goals among quick ones.
-- Should a goal's last retry go to a new checker? Today any may get it. If checkers exit just after a verdict, the next goal can use up its retries on ones that never read it. A new checker would rule that out, at the cost of a reload.
 
 ## Rules that must always hold
 1. A goal is tried only under exactly its own assumptions, in order, with none left over from another.
@@ -16,17 +15,20 @@
 5. On its way to a goal, a checker never undoes the beginning that they share, and never loads an assumption that the goal lacks.
 6. No checker, and nothing that a checker started, is left running afterward.
 7. The checker is asked exactly the statement that was written, and the verdict carries the goal's whole name.
+8. With retries allowed, a checker that exits only after it has given a verdict costs no goal, whatever the number of jobs.
 
 ## Other rules
 - Two assumptions are the same if their text is, apart from the space around it, and they follow the same assumptions. A blocked goal's message names the line where that assumption first appears.
 - A time limit starts once the request is written, and a reply that's waiting when it ends counts. So suspending a run times out no checker that answers meanwhile, unless its request or reply is too large for a pipe.
 - A goal that times out isn't retried. One whose checker crashes or breaks the protocol is, up to `--retries` times.
+- A checker is fresh until it says proved, refuted or unknown. Breaking the protocol counts as a crash, so the last try after it is also kept for a fresh checker. If an assumption's retries run out in a crash of a checker that isn't fresh, it gets one more try, except with `--retries 0`.
+- If a fresh checker can't get to a last try, because a start or an assumption on the way keeps failing, that try waits until all other work is done. If no checker has loaded the failing step since the crash, one that still holds it gets the try. Otherwise the idle checkers may have taken all the room, so they're closed, and a fresh one sets out alone.
 - A whole reply that's read before its checker is killed counts, even if the checker then crashes. A line with no ending doesn't count.
 - Only the first 1 MiB of a checker's line is kept. A longer one still counts once it ends, and its note ends in `...`. A rejection's note or a stray line is cut to 2,000 bytes, since it may be repeated for many goals.
 - A rejection isn't retried. It blocks the goals that are still waiting beneath the assumption, and leaves alone any that a checker which accepted it has tried or is trying. If one of those has to be retried, the assumption is loaded again for it.
 - A start or an assumption that crashes or times out more than `--retries` times in a row is left to the checkers that already have it or are on their way. If none has it or is loading it, the goals waiting beneath it are unknown. But if another checker had it when the last try began, there may have been no room for both, so it gets one more try when they're all gone.
 - A checker that exits or prints a stray line together with its `ok` has failed that start or assumption. If that comes later, or after a verdict, it may count against the next request.
 - Until one of each has been timed, a goal and a start are expected to take 100 ms, and an assumption 1 s. So quicker goals may get more helpers at first than they're worth.
-- Checkers are started only as they're needed. At the end they have one second to exit after their input closes. After a signal or a timeout they're killed at once.
+- Checkers are started only as they're needed. At the end, or to make room, they have one second to exit after their input closes. After a signal or a timeout they're killed at once.
 - The lines in a file of goals end with LF or CR LF. Any other line break inside a statement or a comment is refused.
 - A file with no goals prints no verdicts, and exits with 0.

@@ -48,6 +48,8 @@ It reads requests on standard input, answers each with one flushed line that rep
 
 A note for the report may follow a verdict or a rejection. Blank lines and those that begin with `#` are ignored, and standard error is passed through. A checker that prints anything else, or runs out of time, is killed along with all that it started. A new one then reloads what the remaining goals need.
 
+A checker may exit once it has given a verdict, and with `--retries` of 1 or more that costs no goal. After a crash, the last try of a goal or an assumption goes to a fresh checker, which is one that has given no verdict. That may cost a reload, whatever `--reload-weight` is. The exception is where no fresh checker can get there, as when an assumption above has stopped loading.
+
 ## How goals are routed
 A checker first takes the work that it can reach by retracting the fewest assumptions. It repeats another's loads only if that saves enough waiting, judged by the times measured so far, and otherwise it stays idle. On a long chain of assumptions, it weighs replaying the whole chain against the time that sharing its goals would save. A request that's overdue is expected to take longer still, so goals behind a stuck checker get help. A goal or an assumption that crashes or times out is timed too, along with the reloading that it causes. src/routing.stet has the policy.
 
@@ -58,11 +60,13 @@ The checker is trusted to do what it says. The proofs are about the program's re
 - A goal is recorded as proved or refuted just when the checker that's trying it answers with that word and that request's number. Nothing else makes such an outcome, and an outcome never changes. Every other outcome has the verdict unknown. Splitting output into lines, and recognizing every well-formed reply, are only tested.
 - A rejection blocks exactly the goals that are waiting beneath the assumption which that checker was loading. No goal is ever blocked by an assumption that isn't its own.
 - A crash, a timeout or a stray line affects only the goal that its checker was trying, or those waiting beneath the start or assumption that it was loading or had just loaded. A goal that times out isn't retried, and a check of the time limits leaves no request overdue. That those checks come on time, and that retries add up over a run, are only tested.
+- With retries allowed, a goal that waits for its last try has that try reserved, and the crash of a checker that has given a verdict never blocks goals. That a reserved try goes to a fresh checker is only tested.
 - The index of waiting goals has exactly the goals that are waiting, and a running goal is with exactly one checker. A run counts as finished just when every goal has an outcome, and an interruption gives one to the rest. The index's counts for each branch, which guide routing, are only tested.
 - What's kept of an unfinished line never exceeds its limit.
 
 That routing chooses a goal which is still waiting is checked at run time. It's only tested that every run ends and prints each goal once, that routing is economical, and that no process is left behind:
 - With generated checkers that crash, hang and babble, every outcome, including unknown, has to follow from what they did with that goal or its own assumptions.
+- With checkers that exit after a few verdicts, every generated goal has to be proved, even if there's room for only one checker.
 - If licenses or memory leave room for fewer checkers than `--jobs`, generated goals have to get the outcomes that they would with one.
 - Goals and assumptions that keep losing their checkers have to be shared among the jobs.
 - One healthy checker loads each shared assumption once. With up to 16, generated trees with uniform times have to finish within a limit that grows with `--reload-weight`. Reloading is held to the weight on chains and under one shared beginning. On other trees it's only tested to stop when the weight is high enough.

@@ -27,7 +27,7 @@ pub type Act =
 pub data Attempt { label: Text, stack: List<Text>, act: Act, is_fresh: Bool }
 
 // A hello or an assumption. `stack` is what the checker would hold after accepting it.
-pub data Load { stack: List<Text>, act: Act, is_fresh: Bool }
+pub data Load { stack: List<Text>, act: Act, is_fresh: Bool, due: Duration }
 
 pub data Record {
   goals: Tree,
@@ -96,7 +96,7 @@ pub fn run(
       match order {
         :start(slot) => { expect bench.checkers.put(slot, FakeChecker {}) is none }
         :send(slot, line) => bench.receive(slot, line)
-        :kill(slot) => bench.kill(slot)
+        :kill(slot) | :dismiss(slot) => bench.kill(slot)
       }
     }
 
@@ -138,9 +138,9 @@ fn Bench.receive(edit self, slot: SlotId, line: Str) {
   edit checker = @checkers[slot]
   expect checker.output is none
   is_fresh = checker.verdicts == 0
-  if command == "hello" { @loads.push(Load { stack: [], act, is_fresh }) }
+  if command == "hello" { @loads.push(Load { stack: [], act, is_fresh, due }) }
   if command == "assume" {
-    @loads.push(Load { stack: checker.stack + ["{label}"], act, is_fresh })
+    @loads.push(Load { stack: checker.stack + ["{label}"], act, is_fresh, due })
   }
 
   if command == "hello" and act is :ok { checker.has_started = true }

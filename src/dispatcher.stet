@@ -1,5 +1,7 @@
 // The state of a whole run. It's told what the checkers did and when, and answers with orders. It
 // knows nothing about processes or clocks, and `now` is always the time since the run began.
+part last_tries
+
 import printf
 import ./backlog { Backlog }
 import ./ledger { Fault, Ledger, Obstacle, Outcome, State, excerpt }
@@ -24,7 +26,8 @@ pub data Policy {
 // A place for one checker at a time.
 pub type SlotId = index of Dispatcher.slots
 
-pub type Order = start(SlotId) | send(SlotId, Text) | kill(SlotId)
+// A checker that's dismissed has done nothing wrong, and gets time to exit by itself.
+pub type Order = start(SlotId) | send(SlotId, Text) | kill(SlotId) | dismiss(SlotId)
 
 // How much was asked of the checkers, and how many of them were lost.
 pub data Effort { starts: Size = 0, loads: Size = 0, retracts: Size = 0, losses: Size = 0 }
@@ -41,8 +44,8 @@ type Checker {
   had_rival: Bool = false,      // whether another process had the context when its last load began
 }
 
-// A slot is dying from the kill until the process is gone. Whatever it prints then is ignored,
-// but it still takes up whatever its last context needs, such as a license or memory.
+// A slot is dying from a kill or a dismissal until the process is gone. Whatever it prints then is
+// ignored, but it still takes up whatever its last context needs, such as a license or memory.
 type Slot = vacant | running(Checker) | dying(ContextId)
 
 // The deepest context that the checker holds or is loading.
@@ -72,7 +75,9 @@ pub type Dispatcher {
   slots: List<Slot>,
   orders: List<Order> = [],
   goal_faults: Map<GoalId, Int> = Map(),
-  load_faults: Map<ContextId, Int> = Map(),  // since the context last loaded
+  load_faults: Map<ContextId, Int> = Map(),     // since the context last loaded
+  loaded_at: Map<ContextId, Duration> = Map(),  // when that was
+  last_tries: Map<Request, LastTry> = Map(),
 }
   claim @ledger.states.size == @goals.goals.size
   claim indexes_waiting(@backlog, @ledger.states, @goals)
@@ -99,6 +104,13 @@ pub type Dispatcher {
     if @state(goal) is some(:settled(:blocked(context, _))) { @goals.needs(goal).has(context) }
   }
 
+  // A goal that has used up all but its last try waits with that try reserved.
+  claim every goal: GoalId {
+    if @state(goal) is some(:waiting) and @goal_faults.get(goal) is some(faults) {
+      faults <= @policy.retries and (faults < @policy.retries or @last_tries.has(:attempt(goal)))
+    }
+  }
+
   claim every method {
     identical(@goals, old @goals) and @policy == old @policy and @slots.size == old @slots.size
   }
@@ -120,15 +132,17 @@ pub type Dispatcher {
   }
 
   // A checker's stack is never forgotten while it's in use, and one that's lost isn't used again.
-  claim every method except [hear, note_end, interrupt] {
-    every at in 0..@slots.size {
-      match ((old @slots)[at], @slots[at]) {
-        (:running(before), :running(after)) => after.session.held == before.session.held
-        (:vacant, _) | (_, :dying(_)) => true
-        else => false
-      }
+  claim every method except [hear, note_end, interrupt] { @keeps_stacks(old self) }
+
+spec fn Dispatcher.keeps_stacks(self, earlier: Dispatcher) -> Bool {
+  @slots.size == earlier.slots.size and every at in 0..@slots.size {
+    match (earlier.slots[at], @slots[at]) {
+      (:running(before), :running(after)) => after.session.held == before.session.held
+      (:vacant, _) | (_, :dying(_)) => true
+      else => false
     }
   }
+}
 
 // The backlog has exactly the goals that the ledger says are waiting.
 spec fn indexes_waiting(backlog: Backlog, states: [State], goals: Tree) -> Bool {
@@ -220,6 +234,12 @@ spec fn Slot.is_in_time(self, policy: Policy, now: Duration) -> Bool {
   }
 }
 
+spec fn Dispatcher.only_begins_goals(self, before: Dispatcher) -> Bool {
+  every goal: GoalId {
+    @state(goal) == before.state(goal) or @state(goal) == :running
+  }
+}
+
 spec fn Dispatcher.settles_only(self, before: Dispatcher, tried: GoalId, outcome: Outcome) -> Bool {
   @state(tried) == :settled(outcome)
     and every goal: GoalId { goal == tried or @state(goal) == before.state(goal) }
@@ -265,12 +285,22 @@ pub fn Dispatcher.is_finished(self) -> Bool {
 
 // Finds work for the idle checkers, and returns what has to be done.
 pub fn Dispatcher.plan(edit self, now: Duration) -> List<Order> {
-  claim every goal: GoalId {
-    @state(goal) == (old self).state(goal) or @state(goal) == :running
+  claim @only_begins_goals(old self)
+
+  @pursue_last_tries(now)
+  for index in 0..@slots.size {
+    invariant @only_begins_goals(old self) and @keeps_stacks(old self)
+
+    @keep_course(SlotId(index), now)
   }
 
-  for index in 0..@slots.size { @keep_course(SlotId(index), now) }
-  while @best_move(now) is some((slot, goal)) { @step_toward(slot, goal, now) }
+  while @best_move(now) is some((slot, goal)) {
+    invariant @only_begins_goals(old self) and @keeps_stacks(old self)
+
+    @step_toward(slot, goal, now)
+  }
+
+  @end_standstill(now)
   replace(edit @orders, [])
 }
 
@@ -330,6 +360,8 @@ pub fn Dispatcher.hear(edit self, slot: SlotId, line: Str, now: Duration) {
     :loaded(context) => {
       earlier_faults = @load_faults.swap_remove(context) else 0
       checker.just_loaded = Loaded { context, earlier_faults }
+      @loaded_at[context] = now
+      _ = @last_tries.swap_remove(request)
     }
     :rejected(context) => @block(context, :rejected(excerpt(reply.note)))
     :retracted => {}
@@ -386,7 +418,8 @@ fn Dispatcher.deadline(self, slot: SlotId) -> Duration? {
 fn Dispatcher.keep_course(edit self, slot: SlotId, now: Duration) {
   :running(checker) = edit @slots[slot] else return
   if checker.session.pending is not none { return }
-  if @backlog.at(checker.destination).first_own_goal() is some(goal) {
+  reserved: List<Request> = if checker.session.is_fresh { [] } else { @last_tries.keys() }
+  if @backlog.at(checker.destination).first_own_goal(reserved) is some(goal) {
     @step_toward(slot, goal, now)
   } else {
     top = checker.session.held.last() else panic("an idle checker holds at least the root")
@@ -427,6 +460,7 @@ fn Dispatcher.best_move(self, now: Duration) -> (SlotId, GoalId)? {
     timings: @timings,
     positions,
     barred,
+    reserved: @last_tries.keys(),
     reload_weight: @policy.reload_weight,
   }
 
@@ -436,9 +470,7 @@ fn Dispatcher.best_move(self, now: Duration) -> (SlotId, GoalId)? {
 
 // A goal isn't reserved until it's tried, so whoever reaches its context first gets it.
 fn Dispatcher.step_toward(edit self, slot: SlotId, goal: GoalId, now: Duration) {
-  claim every other: GoalId {
-    @state(other) == (old self).state(other) or @state(other) == :running
-  }
+  claim @only_begins_goals(old self)
 
   // The request on record is the one that goes to this checker.
   claim @slots[slot] is :running(asked)
@@ -466,6 +498,7 @@ fn Dispatcher.step_toward(edit self, slot: SlotId, goal: GoalId, now: Duration) 
     :attempt(_) => {
       @ledger.begin(goal)
       @backlog.remove(goal, @goals)
+      _ = @last_tries.swap_remove(request)
     }
   }
 }
@@ -514,25 +547,33 @@ fn Dispatcher.recover(edit self, slot: SlotId, fault: Fault, now: Duration) {
       } else {
         @ledger.put_back(goal)
         @backlog.add(goal, @goals)
+        if @goal_faults[goal] == @policy.retries {
+          @last_tries[:attempt(goal)] = LastTry(slot, now)
+        }
       }
     }
-    some(:load(context)) => @blame_load(context, fault, lost.had_rival)
+    some(:load(context)) => {
+      @blame_load(context, fault, lost)
+      @note_failed_load(slot, context, fault, now)
+    }
     some(:retract) => {}
 
     // If this were nobody's fault, a checker that always dies just after an `ok` would be replaced
     // forever.
     none => if lost.just_loaded is some(loaded) {
       @load_faults.get_or_insert(loaded.context, 0) += loaded.earlier_faults
-      @blame_load(loaded.context, fault, lost.had_rival)
+      @blame_load(loaded.context, fault, lost)
+      @note_failed_load(slot, loaded.context, fault, now)
     }
   }
 }
 
-fn Dispatcher.blame_load(edit self, context: ContextId, fault: Fault, had_rival: Bool) {
+fn Dispatcher.blame_load(edit self, context: ContextId, fault: Fault, lost: Checker) {
   // Goals are given up on just when the retries are spent, the last try can't have failed for want
-  // of what a rival had, and no other checker could take them.
+  // of what a rival had or because of an earlier verdict, and no other checker could take them.
   claim if ((old @load_faults).get(context) else 0) >= @policy.retries
-      and not had_rival
+      and not lost.had_rival
+      and (lost.session.is_fresh or fault is :timed_out or @policy.retries == 0)
       and not (old self).is_held_or_loading(context) {
     @blocks_only(old self, context, :fault(fault))
   } else {
@@ -540,7 +581,9 @@ fn Dispatcher.blame_load(edit self, context: ContextId, fault: Fault, had_rival:
   }
 
   @load_faults.get_or_insert(context, 0) += 1
-  if @is_out_of_retries(context) and not had_rival and not @is_held_or_loading(context) {
+  may_be_spent = not lost.session.is_fresh and fault is not :timed_out and @policy.retries > 0
+  if lost.had_rival or may_be_spent { return }
+  if @is_out_of_retries(context) and not @is_held_or_loading(context) {
     @block(context, :fault(fault))
   }
 }

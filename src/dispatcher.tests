@@ -137,6 +137,43 @@ test "a goal that crashes every checker gets just its retries" {
   expect run.attempts.count(attempt => attempt.label == "bad") == 3
 }
 
+test "an assumption that crashes every checker gets just its retries, the last on a fresh one" {
+  text = family("a 1 ok", 40, 100) + " assume bad 1 crash\n  goal g: g 1 proved"
+  run = bench.run(text, Policy { ..four_jobs, retries: 2 }, hello: "hello 300 ok")
+  loads = run.loads.filter(load => load.stack == ["a", "bad"])
+  expect loads.map(load => load.is_fresh) == [false, false, true]
+  expect run.outcomes[40] == :blocked(ContextId(2), :fault(crashed))
+}
+
+test "if an assumption has stopped loading, its holder gets a last try after its other goals" {
+  (act, outcome) = each(("proved", proved), ("crash", Outcome.fault(crashed)))
+  text = family("a 10 ok ok crash", 20, 100).replace("a5: g 100 proved", "a5: bad 50 crash {act}")
+  run = bench.run(text, Policy { ..one_job, jobs: 2 })
+  expect run.attempts.last()?.label == "bad" and run.attempts.last()?.is_fresh == false
+  for number, given in run.outcomes {
+    expect given == if number == 5 { outcome } else { proved }
+  }
+}
+
+test "a checker makes way for a last try if it has taken the only room" {
+  text = """
+    assume a 0 ok
+      goal g: g 0 proved
+      assume b 30 ok
+        goal h: h 0 proved
+      assume c 30 ok
+        goal i: i 0 proved
+    """
+  run = bench.run(
+    text,
+    Policy { ..one_job, jobs: 2, reload_weight: 0 },
+    hello: "hello 30 ok",
+    shortage: Shortage { label: "a", room: 1 },
+    lifespan: 1,
+  )
+  expect run.outcomes == [proved, proved, proved]
+}
+
 test "unrelated families are spread out, and nothing is loaded twice" {
   run = bench.run(
     ["a", "b", "c", "d"].map(label => family("{label} 10000 ok", 50, 10)).join(""),
@@ -244,6 +281,25 @@ test "a goal is unknown only for trouble of its own, even if requests fail from 
   expect_justified(run, sequents, retries)
 }
 
+type Lifespan = Int where 1 <= it <= 3
+
+test "outcomes are justified even if checkers wear out while assumptions stop loading" (
+  sequents: FewSequents,
+  jobs: FewJobs,
+  retries: FewRetries,
+  lifespan: Lifespan,
+  scripts: [Script; 4],
+) {
+  run = bench.run(
+    outline_of(sequents, letter => "{10 * Int(letter)} ok {spell(scripts[Int(letter)])}"),
+    Policy { ..one_job, jobs, retries, reload_weight: each(0, 1) },
+    hello: "hello 5 ok {spell(scripts[3])}",
+    lifespan: lifespan,
+  )
+
+  expect_justified(run, sequents, retries)
+}
+
 // Expects each outcome to follow from what the checkers did with that goal, or with its own
 // assumptions.
 fn expect_justified(run: Record, sequents: [Sequent], retries: Int) {
@@ -285,7 +341,9 @@ fn expect_justified(run: Record, sequents: [Sequent], retries: Int) {
     }
 
     if retries > 0 and obstacle is :fault(:ended(_) | :off_protocol(_)) {
-      expect run.loads.last_where(load => load.stack == blocker)?.is_fresh == true
+      // Several tries may end at the same moment.
+      tries = run.loads.filter(load => load.stack == blocker)
+      expect tries.any(load => load.is_fresh and load.due == tries.last()?.due)
     }
   }
 }
@@ -333,7 +391,6 @@ test "having more jobs than there's room for changes no outcome" (
 }
 
 type SomeRetries = Int where 1 <= it <= 2
-type Lifespan = Int where 1 <= it <= 3
 
 test "checkers that exit only after a verdict cost no goal, even if there's room for few" (
   goals: List<(List<Letter>, Milliseconds)>,

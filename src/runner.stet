@@ -7,7 +7,7 @@ import tasks
 import ./dispatcher { Dispatcher, Order, SlotId }
 import ./lines { Splitter }
 
-// How long the checkers have to exit by themselves once every goal is settled.
+// How long a checker has to exit by itself once it's no longer needed.
 const exit_grace = 1s
 
 // How much is kept of each line that a checker prints.
@@ -30,7 +30,7 @@ pub fn run(edit state: Dispatcher, checker: Command, on_progress: fn(Dispatcher)
     orders = state.plan(Clock.monotonic() - began)
     for order in orders { processes.carry_out(order, checker) }
     on_progress(state)
-    if state.is_finished() { return processes.dismiss() }
+    if state.is_finished() { return processes.dismiss_all() }
 
     // This program can be held up anywhere, as by Ctrl-Z, and that's no fault of a checker's. So a
     // request's time starts once it's written, and its reply is looked for once its time is up.
@@ -68,6 +68,7 @@ fn Processes.carry_out(edit self, order: Order, checker: Command) {
     // A checker that has closed its input will exit or time out, and is dealt with then.
     :send(slot, line) => _ = @running.send(slot, line)
     :kill(slot) => @running.stop(slot)
+    :dismiss(slot) => @dismiss(slot)
   }
 }
 
@@ -103,12 +104,13 @@ fn Processes.catch_up(edit self, edit state: Dispatcher, began: MonotonicTime) {
   }
 }
 
-fn Processes.dismiss(edit self) {
-  for slot in @splitters.keys() {
-    @running.close(slot)
-    @running.set_time_limit(slot, exit_grace)
-  }
+fn Processes.dismiss(edit self, slot: SlotId) {
+  @running.close(slot)
+  @running.set_time_limit(slot, exit_grace)
+}
 
+fn Processes.dismiss_all(edit self) {
+  for slot in @splitters.keys() { @dismiss(slot) }
   while not @running.is_empty() and not tasks.is_canceled() {
     @running.wait()
     while @running.next() is not none {}

@@ -7,6 +7,7 @@ pub type Session {
   pub readonly held: List<ContextId> = [],
   pub readonly pending: Request? = none,
   pub readonly last_number: Size = 0,
+  pub readonly is_fresh: Bool = true,  // until it gives a verdict
 }
 
 pub fn Session.new() -> Session { Session {} }
@@ -16,7 +17,7 @@ pub fn Session.new() -> Session { Session {} }
 pub fn Session.step_toward(edit self, goal: GoalId, goals: Tree) -> Text {
   require @pending is none
   claim @pending is some(sent) and result == protocol.request_line(@last_number, sent, goals)
-  claim @last_number > old @last_number and @held == old @held
+  claim @last_number > old @last_number and @held == old @held and @is_fresh == old @is_fresh
 
   // The goal is tried when the stack is exactly its own, and only then.
   claim (@pending is some(:attempt(_))) == (@held == goals.needs(goal))
@@ -56,6 +57,7 @@ pub type Progress =
 
 pub fn Session.hear(edit self, reply: Reply) -> Progress {
   claim @last_number == old @last_number
+  claim @is_fresh == (old @is_fresh and result is not :proved(_) | :refuted(_) | :gave_up(_))
 
   // A request stays pending until it's properly answered, so that a failure can be put down to it.
   claim if result is :off_protocol {
@@ -101,5 +103,6 @@ pub fn Session.hear(edit self, reply: Reply) -> Progress {
   }
 
   @pending = none
+  if request is :attempt(_) { @is_fresh = false }
   progress
 }

@@ -77,6 +77,22 @@ while read -r number command statement; do
 done
 """
 
+# The first one exits at its goal, and the second takes the only license before the third can. It
+# answers one goal, and gives the license back only if it's left to exit by itself.
+LICENSED_CHECKER = r"""
+if mkdir first 2> /dev/null; then role=first
+elif mkdir second 2> /dev/null; then until [ -e refused ]; do sleep 0.02; done
+elif [ ! -e released ]; then : > refused; exit 1
+fi
+while read -r number command statement && [ -z "$spent" ]; do
+  if [ "$command" != try ]; then echo "$number ok"; continue; fi
+  if [ "$role" = first ]; then until [ -e second ]; do sleep 0.02; done; exit 1; fi
+  echo "$number proved"
+  spent=1
+done
+: > released
+"""
+
 
 def start(goals, *options, stdout=subprocess.PIPE):
     """Each goal is an act and a list of assumptions."""
@@ -145,6 +161,13 @@ def test_checkers_that_exit_after_one_goal_prove_every_goal():
     command = [os.environ["PROGRAM"], "--jobs", "8", "sh", "-c", ONE_GOAL_CHECKER]
     run = subprocess.run(command, input=goals, stdout=subprocess.PIPE, text=True, timeout=120)
     assert run.returncode == 0 and run.stdout == "".join(f"proved g{n}\n" for n in range(200))
+
+
+def test_an_idle_checker_gives_up_its_license_for_a_last_try():
+    goals = "assume a\n goal g: x\nassume b\n goal h: x\n"
+    command = [os.environ["PROGRAM"], "--jobs", "2", "sh", "-c", LICENSED_CHECKER]
+    run = subprocess.run(command, input=goals, stdout=subprocess.PIPE, text=True, timeout=120)
+    assert run.stdout == "proved g\nproved h\n"
 
 
 def test_a_suspended_run_blames_no_checker():

@@ -1,0 +1,104 @@
+// Keeps the last try of a goal or an assumption for a fresh checker, which is one that has given no
+// verdict. Any other might be about to exit, whatever it's asked.
+//
+// The checker that crashed leaves a slot free, so its replacement is sent for the last try, and
+// routing keeps the others away. They carry on meanwhile, since what they hold may not load again.
+part of dispatcher
+
+// Who is on the way to a last try, or else the load at which the latest such checker was lost.
+type Approach = assigned(SlotId) | failed_at(ContextId)
+
+type LastTry { approach: Approach, crashed_at: Duration }
+
+fn LastTry.new(slot: SlotId, now: Duration) -> LastTry {
+  LastTry { approach: :assigned(slot), crashed_at: now }
+}
+
+// Ends any approach that the lost checker was making, and reserves the load if it has one try left.
+fn Dispatcher.note_failed_load(
+  edit self,
+  slot: SlotId,
+  context: ContextId,
+  fault: Fault,
+  now: Duration,
+) {
+  for _, edit last_try in @last_tries {
+    if last_try.approach == :assigned(slot) { last_try.approach = :failed_at(context) }
+  }
+
+  // Every start is fresh, and no goal is blocked while another checker has the context.
+  if fault is :timed_out or context == root or @is_held_or_loading(context) { return }
+  if @load_faults.get(context) is some(faults) and faults >= @policy.retries > 0 {
+    _ = @last_tries.get_or_insert(:load(context), LastTry(slot, now))
+  }
+}
+
+// A waiting goal that needs `request`.
+fn goal_needing(request: Request, outcomes: Ledger, backlog: Backlog) -> GoalId? {
+  match request {
+    :attempt(goal) if outcomes.state(goal) is :waiting => goal
+    :load(context) => backlog.first_goal(context)
+    else => none
+  }
+}
+
+fn Dispatcher.pursue_last_tries(edit self, now: Duration) {
+  claim @only_begins_goals(old self) and @keeps_stacks(old self)
+
+  @last_tries.retain((request, _) => goal_needing(request, @ledger, @backlog) is not none)
+  for entry in @last_tries.entry_list() {
+    if entry.value.approach is :assigned(slot) and @slots[slot].is_free() {
+      @approach(entry.key, slot, now)
+    }
+  }
+
+  for entry in @last_tries.entry_list() {
+    :failed_at(context) = entry.value.approach else continue
+    vacant = @slots.find_where(slot => slot is :vacant) else return
+    if not @is_left_to_others(context) { @approach(entry.key, SlotId(vacant), now) }
+  }
+}
+
+fn Dispatcher.approach(edit self, request: Request, slot: SlotId, now: Duration) {
+  goal = goal_needing(request, @ledger, @backlog) else return
+  @last_tries[request].approach = :assigned(slot)
+  @step_toward(slot, goal, now)
+}
+
+fn Dispatcher.is_left_to_others(self, context: ContextId) -> Bool {
+  @is_out_of_retries(context) and @slots.any(slot => {
+    slot.takes_up(context, @goals)
+      or (slot is :running(checker) and @goals.path(checker.destination).has(context))
+  })
+}
+
+// Keeps the run going when all that's left is last tries that no fresh checker could get to.
+fn Dispatcher.end_standstill(edit self, now: Duration) {
+  claim @only_begins_goals(old self) and @keeps_stacks(old self)
+
+  if @last_tries.is_empty() or not @slots.all(slot => slot.is_free()) { return }
+
+  // The crash made room for a checker. If none has taken that, the context has stopped loading, so
+  // one that still holds it is the only hope.
+  for entry in @last_tries.entry_list() {
+    :failed_at(context) = entry.value.approach else continue
+    if not @is_out_of_retries(context) { continue }
+    if @loaded_at.get(context) is some(time) and time >= entry.value.crashed_at { continue }
+    holder = @slots.find_where(
+      slot => slot is :running(checker) and checker.session.held.has(context)
+    ) else continue
+    return @approach(entry.key, SlotId(holder), now)
+  }
+
+  // Otherwise the idle checkers may have all the licenses or memory.
+  for index in 0..@slots.size {
+    :running(checker) = @slots[index] else continue
+    @slots[index] = :dying(checker.reach())
+    @orders.push(:dismiss(SlotId(index)))
+  }
+}
+
+// Whether the slot can be given a request.
+fn Slot.is_free(self) -> Bool {
+  self is :vacant or (self is :running(checker) and checker.session.pending is none)
+}
