@@ -203,3 +203,27 @@ test "a slow chain isn't replayed on a guess about its goals" {
 
   expect workload.reloading_ms(workload.run(4, 1)) == 0
 }
+
+// Has 20 instant goals with no assumptions, and then goals with these times under one assumption.
+fn run_uneven(load_ms: Int, goal_times: [Int], jobs: Int) -> Record {
+  var workload = Workload { load_ms, goal_ms: 0 }
+  for _ in 0..20 { workload.add_goal(0) }
+  workload.assume(0)
+  for goal_ms in goal_times {
+    workload.goal_ms = goal_ms
+    workload.add_goal(1)
+  }
+
+  workload.run(jobs, 1)
+}
+
+test "slow goals get help, whether they come before or after many quick ones" {
+  quick = List.filled(3000, 0)
+  slow = List.filled(24, 1500)
+  expect run_uneven(1000, if each(true, false) { slow + quick } else { quick + slow }, 8).took < 15s
+}
+
+test "one slow goal among many quick ones gets at most one helper" {
+  quick = List.filled(1500, 0)
+  expect run_uneven(1000, quick + [1500] + quick, 8).effort.loads <= 2
+}
