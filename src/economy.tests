@@ -227,3 +227,36 @@ test "one slow goal among many quick ones gets at most one helper" {
   quick = List.filled(1500, 0)
   expect run_uneven(1000, quick + [1500] + quick, 8).effort.loads <= 2
 }
+
+type QuickCount = Int where 0 <= it <= 600
+type GoalMilliseconds = Int where 1 <= it <= 2000
+
+test "quick goals hold up help for later slow ones by little, however many there were" (
+  quick_count: QuickCount,
+  slow_count: LeafCount,
+  slow_ms: GoalMilliseconds,
+  load_ms: Milliseconds,
+  jobs: SeveralJobs,
+) {
+  set_time_limit(120s)
+  quick = List.filled(quick_count, 0)
+  slow = List.filled(slow_count, Int(slow_ms))
+  run = run_uneven(load_ms, quick + slow + quick[..each(0, quick_count)], jobs)
+
+  // Beyond an even share, it takes a goal to learn what they cost and one to even out at the end.
+  // And each checker may stay idle until the wait is twice its trip, and take 20 ms to notice.
+  trip = 1 + load_ms
+  expect run.took.ms() <= slow_count * slow_ms / jobs + 2 * slow_ms + jobs * (2 * trip + 20)
+}
+
+test "a few slow goals among quick ones cause no more reloading than their own time" (
+  slow_times: [GoalMilliseconds; 3],
+  later_count: QuickCount,
+  load_ms: SlowMilliseconds,
+  jobs: SeveralJobs,
+) {
+  set_time_limit(120s)
+  slow = slow_times.map(time => Int(time))
+  run = run_uneven(load_ms, List.filled(600, 0) + slow + List.filled(later_count, 0), jobs)
+  expect (run.effort.loads - 1) * load_ms <= slow.sum()
+}
