@@ -5,7 +5,6 @@
 - SPEC.md has three verdicts, and also says that a goal can be blocked. A blocked goal is reported as unknown, with the assumption that blocked it.
 - SPEC.md weighs reloading against idle time, but doesn't say whose. Here a reload has to be worth either the longest that one goal might otherwise wait, or what it takes off the time to finish a whole branch. The first can spend more on reloading than it takes off the run. Should only the run's length count?
 - Should helpers wait until a goal has been timed? Today they go on a guess of 100 ms. With 16 jobs, 5,000 goals of 1 ms under a 10 s assumption get 150 s of reloading to save 5 s. Waiting would avoid that, but add up to a load's time to each run that does need helpers.
-- Should recent goals count for more than earlier ones? Today the mean predicts the rest, so 24 goals of 15 s that follow 3,000 quick ones under a 10 s assumption get no help. Following recent times would help them, but would also reload for a few slow goals among quick ones.
 
 ## Rules that must always hold
 1. A goal is tried only under exactly its own assumptions, in order, with none left over from another.
@@ -29,6 +28,7 @@
 - A start or an assumption that crashes or times out more than `--retries` times in a row is left to the checkers that already have it or are on their way. If none has it or is loading it, the goals waiting beneath it are unknown. But if another checker had it when the last try began, there may have been no room for both, so it gets one more try when they're all gone.
 - A checker that exits or prints a stray line together with its `ok` has failed that start or assumption. If that comes later, or after a verdict, it may count against the next request.
 - Until one of each has been timed, a goal and a start are expected to take 100 ms, and an assumption 1 s. So quicker goals may get more helpers at first than they're worth.
+- A goal that's being tried is overdue once it has taken longer than the mean of all those timed beneath its assumptions.
 - Checkers are started only as they're needed. At the end, or to make room, they have one second to exit after their input closes. After a signal or a timeout they're killed at once.
 - The lines in a file of goals end with LF or CR LF. Any other line break inside a statement or a comment is refused.
 - A file with no goals prints no verdicts, and exits with 0.

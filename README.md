@@ -53,6 +53,10 @@ A checker may exit once it has given a verdict, and with `--retries` of 1 or mor
 ## How goals are routed
 A checker first takes the work that it can reach by retracting the fewest assumptions. It repeats another's loads only if that saves enough waiting, judged by the times measured so far, and otherwise it stays idle. On a long chain of assumptions, it weighs replaying the whole chain against the time that sharing its goals would save. A request that's overdue is expected to take longer still, so goals behind a stuck checker get help. A goal or an assumption that crashes or times out is timed too, along with the reloading that it causes. src/routing.stet has the policy.
 
+The next n goals beneath an assumption are expected to take as long as the latest n there did. If fewer have been timed, their mean stands in for the rest, and if none has, the whole run's goals are used. This still guesses badly where the pace changes:
+- When slow goals follow quick ones, helpers come a few at a time, as the slow ones add up. With 8 jobs and a 1 s assumption, 24 goals of 1.5 s take about 12 s after 3,000 instant ones, and 8 s before them.
+- A slow goal among the first few of thousands is taken as typical, and can draw every job for nothing. So can a long run of slow goals that's about to end.
+
 ## What's proved, and what's tested
 The checker is trusted to do what it says. The proofs are about the program's record of a run, and about calls that return. Carrying bytes, exits and times between that record and the right processes is only tested, and so is the wording of requests and report lines. These are proved:
 - Assuming a statement gives the list that it was assumed under, with just that statement added. It changes no other list, and shares one that's already there. Reading the file's indents is only tested.
@@ -70,4 +74,5 @@ That routing chooses a goal which is still waiting is checked at run time. It's 
 - If licenses or memory leave room for fewer checkers than `--jobs`, generated goals have to get the outcomes that they would with one.
 - Goals and assumptions that keep losing their checkers have to be shared among the jobs.
 - One healthy checker loads each shared assumption once. With up to 16, generated trees with uniform times have to finish within a limit that grows with `--reload-weight`. Reloading is held to the weight on chains and under one shared beginning. On other trees it's only tested to stop when the weight is high enough.
+- A generated run of slow goals has to get help in a time that doesn't grow with the quick ones before it, and three slow goals after many quick ones may cause no more reloading than their own time.
 - Real processes get 20,000 goals, a chain of 2,000 assumptions, a 300 MB line, signals and suspensions.

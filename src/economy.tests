@@ -258,5 +258,8 @@ test "a few slow goals among quick ones cause no more reloading than their own t
   set_time_limit(120s)
   slow = slow_times.map(time => Int(time))
   run = run_uneven(load_ms, List.filled(600, 0) + slow + List.filled(later_count, 0), jobs)
-  expect (run.effort.loads - 1) * load_ms <= slow.sum()
+
+  // Some helpers may set out on the first guess, with or without the slow goals.
+  all_quick = run_uneven(load_ms, List.filled(603 + later_count, 0), jobs)
+  expect (run.effort.loads - all_quick.effort.loads) * load_ms <= slow.sum()
 }

@@ -237,15 +237,17 @@ fn Situation.goal_wait(self, context: ContextId, crowd: Crowd) -> Duration {
   }
 
   queued = max(@backlog.at(context).own_goals.size - crowd.residents, 0)
-  crowd.first_free + @timings.typical_goal(context) * queued / crowd.residents
+  crowd.first_free + @timings.next_goals(context, queued) / crowd.residents
 }
 
 // How long an untouched child may wait to be entered, if its parent's crowd gets no help. The work
 // inside it doesn't count, since sharing that takes further reloads, which a partnership weighs.
 fn Situation.branch_wait(self, parent: ContextId, crowd: Crowd, child: ContextId) -> Duration {
   inside = @backlog.at(child)
-  work_inside = @work(parent, inside.goal_count, inside.open_descendants + 1)
-  crowd.first_free + (@work_left(parent, crowd) - work_inside) / crowd.size
+  branch = @backlog.at(parent)
+  loads_outside = branch.open_descendants - crowd.open_descendants - (inside.open_descendants + 1)
+  work_outside = @work(parent, branch.goal_count - inside.goal_count, loads_outside)
+  crowd.first_free + work_outside / crowd.size
 }
 
 // Checkers that take turns along a chain are strung out above its next context, and aren't in that
@@ -256,7 +258,7 @@ fn Situation.partnership(self, context: ContextId, crowd: Crowd, busy_count: Siz
   partners = max(crowd.size, (busy_count * branch.goal_count + all_goals / 2) / all_goals)
   Partnership {
     partners,
-    wait: crowd.first_free + @timings.typical_goal(context) * (branch.goal_count - 1) / partners,
+    wait: crowd.first_free + @timings.next_goals(context, branch.goal_count - 1) / partners,
     reloading: @timings.typical_load(context) * (branch.open_descendants - crowd.open_descendants),
   }
 }
@@ -267,5 +269,5 @@ fn Situation.work_left(self, context: ContextId, crowd: Crowd) -> Duration {
 }
 
 fn Situation.work(self, beneath: ContextId, goal_count: Int, load_count: Int) -> Duration {
-  @timings.typical_goal(beneath) * goal_count + @timings.typical_load(beneath) * load_count
+  @timings.next_goals(beneath, goal_count) + @timings.typical_load(beneath) * load_count
 }

@@ -19,10 +19,24 @@ fn Mean.value(self) -> Duration? {
   if @count > 0 { @total / @count } else { none }
 }
 
+// `totals[n]` is how long the first n + 1 goals took together.
+type History { totals: List<Duration> = [] }
+
+fn History.add(edit self, took: Duration) { @totals.push((@totals.last() else 0s) + took) }
+
+fn History.mean(self) -> Duration? { (try @totals.last()) / @totals.size }
+
+// How long the latest `count` goals took. If there were fewer, their mean stands in for the rest.
+fn History.latest(self, count: Size) -> Duration? {
+  total = try @totals.last()
+  if count > @totals.size { return total / @totals.size * count }
+  total - (@totals[..@totals.size - count].last() else 0s)
+}
+
 type Samples {
   own_loads: Mean = Mean {},
   loads_beneath: Mean = Mean {},
-  goals_beneath: Mean = Mean {},
+  goals_beneath: History = History {},
 }
 
 pub type Timings { samples: SideTable<ContextId, Samples>, retracts: Mean = Mean {} }
@@ -77,12 +91,18 @@ pub fn Timings.predict(self, request: Request, goals: Tree) -> Duration {
   }
 }
 
-pub fn Timings.has_timed_goal(self) -> Bool { @samples[root].goals_beneath.count > 0 }
+pub fn Timings.has_timed_goal(self) -> Bool { @samples[root].goals_beneath.totals.size > 0 }
 
-pub fn Timings.typical_goal(self, beneath: ContextId) -> Duration {
-  @samples[beneath].goals_beneath.value()
-    else @samples[root].goals_beneath.value()
-    else guessed_goal
+fn Timings.typical_goal(self, beneath: ContextId) -> Duration {
+  @samples[beneath].goals_beneath.mean() else @samples[root].goals_beneath.mean() else guessed_goal
+}
+
+// The next `count` goals are expected to take as long as the latest `count` did. A window of a
+// fixed size would multiply one slow goal, or a moment's holdup, by the thousands that are waiting.
+pub fn Timings.next_goals(self, beneath: ContextId, count: Size) -> Duration {
+  @samples[beneath].goals_beneath.latest(count)
+    else @samples[root].goals_beneath.latest(count)
+    else (guessed_goal * count)
 }
 
 pub fn Timings.typical_load(self, beneath: ContextId) -> Duration {

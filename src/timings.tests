@@ -24,3 +24,23 @@ test "a goal is predicted by its neighbors, or else by all the others" {
   expect timings.predict(:attempt(GoalId(0)), goals) == 1s
   expect timings.predict(:attempt(GoalId(2)), goals) == 3s
 }
+
+test "the next goals are expected to take as long as that many of the latest did" (
+  times: List<u8>,
+  count: u8,
+) {
+  goals = outline.parse(sample)
+  var timings = Timings.new(goals)
+  for seconds in times { timings.record(:attempt(GoalId(0)), 1s * seconds, goals) }
+  latest = times.last_items(count).sum(seconds => 1s * seconds)
+  expected = if count <= times.size {
+    latest
+  } else if times.is_empty() {
+    100ms * count
+  } else {
+    latest / times.size * count
+  }
+
+  // The second context has no goals of its own to go by.
+  expect timings.next_goals(ContextId(each(1, 2)), count) == expected
+}

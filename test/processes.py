@@ -150,6 +150,17 @@ def test_routing_on_a_deep_chain_takes_little_of_the_processor():
     assert process.wait() == 0 and seconds < 3
 
 
+def test_slow_goals_after_many_quick_ones_get_help():
+    goals = "".join(f"goal w{n}: 0\n" for n in range(20)) + "assume 0.5\n"
+    goals += "".join(f" goal q{n}: 0\n" for n in range(150))
+    goals += "".join(f" goal s{n}: 0.5\n" for n in range(24))
+    command = [os.environ["PROGRAM"], "--jobs", "8", sys.executable, "-c", SLEEPING_CHECKER]
+    run = subprocess.run(command, input=goals, capture_output=True, text=True, timeout=120)
+    names = [line.split()[1][:-1] for line in goals.splitlines() if "goal" in line]
+    assert run.returncode == 0 and run.stdout == "".join(f"proved {name}\n" for name in names)
+    assert "(1 load," not in run.stderr
+
+
 def test_a_timeout_kills_the_whole_tree_and_the_context_is_rebuilt():
     process = start([("hang", ["a", "b"]), ("check", ["a", "b"])], "-j", "1", "--timeout", "3s")
     assert finish(process) == ["unknown g0: the checker timed out", "proved g1"]
