@@ -1,11 +1,5 @@
 # Notes
 
-## Open questions
-- SPEC.md names no checker, protocol or file format. Both formats here are this project's own, so an existing checker needs a small adapter. Should one checker's language be spoken directly?
-- SPEC.md has three verdicts, and also says that a goal can be blocked. A blocked goal is reported as unknown, with the assumption that blocked it.
-- SPEC.md weighs reloading against idle time, but doesn't say whose. Here a reload has to be worth either the longest that one goal might otherwise wait, or what it takes off the time to finish a whole branch. The first can spend more on reloading than it takes off the run. Should only the run's length count?
-- Should helpers wait until a goal has been timed? Today they go on a guess of 100 ms. With 16 jobs, 5,000 goals of 1 ms under a 10 s assumption get 150 s of reloading to save 5 s. Waiting would avoid that, but add up to a load's time to each run that does need helpers.
-
 ## Rules that must always hold
 1. A goal is tried only under exactly its own assumptions, in order, with none left over from another.
 2. A rejected assumption blocks just the goals beneath it.
@@ -17,6 +11,9 @@
 8. With retries allowed, a checker that exits only after it has given a verdict costs no goal, whatever the number of jobs.
 
 ## Other rules
+- The checker's protocol and the file's format are this project's own, so an existing checker needs a small adapter.
+- A blocked goal is reported as unknown, with the assumption that blocked it.
+- A reload has to be worth either the longest that one goal might otherwise wait, or what it takes off the time to finish a whole branch. The first can spend more on reloading than it takes off the run.
 - Two assumptions are the same if their text is, apart from the space around it, and they follow the same assumptions. A blocked goal's message names the line where that assumption first appears.
 - A time limit starts once the request is written, and a reply that's waiting when it ends counts. So suspending a run times out no checker that answers meanwhile, unless its request or reply is too large for a pipe.
 - A goal that times out isn't retried. One whose checker crashes or breaks the protocol is, up to `--retries` times.
@@ -27,7 +24,7 @@
 - A rejection isn't retried. It blocks the goals that are still waiting beneath the assumption, and leaves alone any that a checker which accepted it has tried or is trying. If one of those has to be retried, the assumption is loaded again for it.
 - A start or an assumption that crashes or times out more than `--retries` times in a row is left to the checkers that already have it or are on their way. If none has it or is loading it, the goals waiting beneath it are unknown. But if another checker had it when the last try began, there may have been no room for both, so it gets one more try when they're all gone.
 - A checker that exits or prints a stray line together with its `ok` has failed that start or assumption. If that comes later, or after a verdict, it may count against the next request.
-- Until one of each has been timed, a goal and a start are expected to take 100 ms, and an assumption 1 s. So quicker goals may get more helpers at first than they're worth.
+- Until one of each has been timed, a goal and a start are expected to take 100 ms, and an assumption 1 s.
 - A goal that's being tried is overdue once it has taken longer than the mean of all those timed beneath its assumptions.
 - Checkers are started only as they're needed. At the end, or to make room, they have one second to exit after their input closes. After a signal or a timeout they're killed at once.
 - The lines in a file of goals end with LF or CR LF. Any other line break inside a statement or a comment is refused.

@@ -57,6 +57,8 @@ The next n goals beneath an assumption are expected to take as long as the lates
 - When slow goals follow quick ones, helpers come a few at a time, as the slow ones add up. With 8 jobs and a 1 s assumption, 24 goals of 1.5 s take about 12 s after 3,000 instant ones, and 8 s before them.
 - A slow goal among the first few of thousands is taken as typical, and can draw every job for nothing. So can a long run of slow goals that's about to end.
 
+Before any goal has been timed, helpers set out on a guess of 100 ms for each. That can cost every job a slow load for little gain. A higher `--reload-weight` or fewer `--jobs` limits it.
+
 ## What's proved, and what's tested
 The checker is trusted to do what it says. The proofs are about the program's record of a run, and about calls that return. Carrying bytes, exits and times between that record and the right processes is only tested, and so is the wording of requests and report lines. These are proved:
 - Assuming a statement gives the list that it was assumed under, with just that statement added. It changes no other list, and shares one that's already there. Reading the file's indents is only tested.
