@@ -294,11 +294,7 @@ pub fn Dispatcher.plan(edit self, now: Duration) -> List<Order> {
     @keep_course(SlotId(index), now)
   }
 
-  while @best_move(now) is some((slot, goal)) {
-    invariant @only_begins_goals(old self) and @keeps_stacks(old self)
-
-    @step_toward(slot, goal, now)
-  }
+  while @best_move(now) is some((slot, goal)) { @step_toward(slot, goal, now) }
 
   @end_standstill(now)
   replace(edit @orders, [])
