@@ -18,7 +18,7 @@
 - A time limit starts once the request is written, and a reply that's waiting when it ends counts. So suspending a run times out no checker that answers meanwhile, unless its request or reply is too large for a pipe.
 - A goal that times out isn't retried. One whose checker crashes or breaks the protocol is, up to `--retries` times.
 - A checker is fresh until it says proved, refuted or unknown. Breaking the protocol counts as a crash, so the last try after it is also kept for a fresh checker. If an assumption's retries run out in a crash of a checker that isn't fresh, it gets one more try, except with `--retries 0`.
-- If a fresh checker can't get to a last try, because a start or an assumption on the way keeps failing, that try waits until all other work is done. If no checker has loaded the failing step since the crash, one that still holds it gets the try. Otherwise the idle checkers may have taken all the room, so they're closed, and a fresh one sets out alone.
+- If no fresh checker can get to a last try, because a start or an assumption on the way keeps failing, that try waits until all other work is done. If no checker has loaded the failing step since the crash, one that still holds it gets the try. Otherwise the idle checkers may have taken all the room, so they're closed, and a fresh one sets out alone.
 - A whole reply that's read before its checker is killed counts, even if the checker then crashes. A line with no ending doesn't count.
 - Only the first 1 MiB of a checker's line is kept. A longer one still counts once it ends, and its note ends in `...`. A rejection's note or a stray line is cut to 2,000 bytes, since it may be repeated for many goals.
 - A rejection isn't retried. It blocks the goals that are still waiting beneath the assumption, and leaves alone any that a checker which accepted it has tried or is trying. If one of those has to be retried, the assumption is loaded again for it.

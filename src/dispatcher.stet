@@ -464,7 +464,7 @@ fn Dispatcher.best_move(self, now: Duration) -> (SlotId, GoalId)? {
   (candidates[chosen.position], chosen.goal)
 }
 
-// A goal isn't reserved until it's tried, so whoever reaches its context first gets it.
+// A goal keeps waiting until it's tried, so another checker may get to it first.
 fn Dispatcher.step_toward(edit self, slot: SlotId, goal: GoalId, now: Duration) {
   claim @only_begins_goals(old self)
 

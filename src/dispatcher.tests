@@ -155,6 +155,18 @@ test "if an assumption has stopped loading, its holder gets a last try after its
   }
 }
 
+test "if no more checkers will start, a fresh one that's idle gets the last try" {
+  text = """
+    goal first: first 1 proved
+    assume a 10 ok
+      goal g: g 100 crash proved
+    assume b 10 rejected
+      goal h: h 1 proved
+    """
+  run = bench.run(text, Policy { ..one_job, jobs: 3 }, hello: "hello 1 ok ok ok crash")
+  expect run.attempts.all(attempt => attempt.is_fresh) and run.outcomes[1] == proved
+}
+
 test "a checker makes way for a last try if it has taken the only room" {
   text = """
     assume a 0 ok

@@ -54,13 +54,22 @@ fn Dispatcher.pursue_last_tries(edit self, now: Duration) {
 
   for entry in @last_tries.entry_list() {
     :failed_at(context) = entry.value.approach else continue
-    vacant = @slots.find_where(slot => slot is :vacant) else return
-    if not @is_left_to_others(context) { @approach(entry.key, SlotId(vacant), now) }
+    if @find_fresh(context) is some(index) { @approach(entry.key, SlotId(index), now) }
   }
 }
 
+// A free slot whose fresh checker can get past `context`.
+fn Dispatcher.find_fresh(self, context: ContextId) -> Size? {
+  vacant = @slots.find_where(slot => slot is :vacant)
+  if vacant is not none and not @is_left_to_others(context) { return vacant }
+  @slots.find_where(slot => {
+    :running(checker) = slot else return false
+    slot.is_free() and checker.session.is_fresh and checker.session.held.has(context)
+  })
+}
+
 fn Dispatcher.approach(edit self, request: Request, slot: SlotId, now: Duration) {
-  goal = goal_needing(request, @ledger, @backlog) else return
+  goal = goal_needing(request, @ledger, @backlog) else panic("a last try is dropped with its goals")
   @last_tries[request].approach = :assigned(slot)
   @step_toward(slot, goal, now)
 }

@@ -81,14 +81,15 @@ done
 # answers one goal, and gives the license back only if it's left to exit by itself.
 LICENSED_CHECKER = r"""
 if mkdir first 2> /dev/null; then role=first
-elif mkdir second 2> /dev/null; then until [ -e refused ]; do sleep 0.02; done
-elif [ ! -e released ]; then : > refused; exit 1
+elif mkdir second 2> /dev/null; then until [ -e third ]; do sleep 0.02; done
+elif [ ! -e released ]; then : > third; until [ -e answered ]; do sleep 0.02; done; exit 1
 fi
 while read -r number command statement && [ -z "$spent" ]; do
   if [ "$command" != try ]; then echo "$number ok"; continue; fi
   if [ "$role" = first ]; then until [ -e second ]; do sleep 0.02; done; exit 1; fi
   echo "$number proved"
   spent=1
+  : > answered
 done
 : > released
 """
