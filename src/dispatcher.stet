@@ -169,6 +169,11 @@ spec fn Slot.suspect(self) -> Request? {
   if checker.just_loaded is some(loaded) { :load(loaded.context) } else { checker.session.pending }
 }
 
+// With retries allowed, the crash of a checker that has given a verdict blocks no goal.
+spec fn Slot.may_block(self, fault: Fault, policy: Policy) -> Bool {
+  fault is :timed_out or policy.retries == 0 or (self is :running(lost) and lost.session.is_fresh)
+}
+
 // What the loss of a checker may do. The goal that it was trying waits again or gets the fault, and
 // those that wait beneath what it was loading may be blocked by the fault. No other goal changes.
 spec fn Dispatcher.follows_loss(self, before: Dispatcher, lost: Slot, fault: Fault) -> Bool {
@@ -179,7 +184,9 @@ spec fn Dispatcher.follows_loss(self, before: Dispatcher, lost: Slot, fault: Fau
           or (@state(goal) == :waiting and fault is not :timed_out)
       }
       some(:load(context)) if before.is_waiting_beneath(goal, context) => {
-        @state(goal) == :settled(:blocked(context, :fault(fault))) or @state(goal) == :waiting
+        @state(goal) == :waiting
+          or (@state(goal) == :settled(:blocked(context, :fault(fault)))
+            and lost.may_block(fault, @policy))
       }
       else => @state(goal) == before.state(goal)
     }
