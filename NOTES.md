@@ -1,5 +1,8 @@
 # Notes
 
+## Open questions
+- Should a line depend on a request's number? Two kinds do, with or without `--keep`: a stray reply is quoted with its number, and a note that's cut at 1 MiB loses a byte for each digit of it. Reuse changes those numbers, as `--jobs` does, so rule 11 doesn't cover them. They're left alone, because nothing may change without `--keep`.
+
 ## Rules that must always hold
 1. A goal is tried only under exactly its own assumptions, in order, with none left over from another.
 2. A rejected assumption blocks just the goals beneath it.
@@ -9,6 +12,9 @@
 6. No checker, and nothing that a checker started, is left running afterward.
 7. The checker is asked exactly the statement that was written, and the verdict carries the goal's whole name.
 8. With retries allowed, a checker that exits only after it has given a verdict costs no goal, whatever the number of jobs.
+9. A verdict is reused only if that checker really gave it, for exactly that statement under exactly those assumptions, in order.
+10. A crash, a timeout, a kill or a damaged file of verdicts never becomes a proof or a refutation, in this run or a later one.
+11. With a checker that always answers a request the same way under the same assumptions, every goal's line is the same with `--keep` as without, however the goals were edited between runs.
 
 ## Other rules
 - The checker's protocol and the file's format are this project's own, so an existing checker needs a small adapter.
@@ -29,3 +35,9 @@
 - Checkers are started only as they're needed. At the end, or to make room, they have one second to exit after their input closes. After a signal or a timeout they're killed at once.
 - The lines in a file of goals end with LF or CR LF. Any other line break inside a statement or a comment is refused.
 - A file with no goals prints no verdicts, and exits with 0.
+- A damaged entry in `--keep`'s file is passed over without a message, and stays until `--prune`. A file that's cut off inside its first line starts afresh, and one whose first line is damaged isn't recognizable.
+- A proof that a later refutation overrules is struck out of the file, so that losing the refutation can't bring it back.
+- A run waits a quarter of a second for a file that's in use, since a run that was just killed may still hold it. Anything but a regular file, or a link to one, is refused.
+- A full disk is found before any checker starts only if the file is missing or empty, and then leaves it empty. Otherwise it's found at the first new verdict.
+- After a write fails, later verdicts are still kept if they can be. Removing or replacing the file during a run counts as a failed write, and so does a prune that fails. That exit code, 3, outranks the 2 for a checker that won't start.
+- `--prune` replaces the file, so it has to be able to write in the file's folder.
