@@ -1,5 +1,6 @@
 // An index of the waiting goals, so that finding work never takes a search of the whole tree.
 import sorted { SortedMap, SortedSet }
+import ./findings { Finding }
 import ./protocol { Request }
 import ./tree { ContextId, GoalId, Tree, root }
 
@@ -43,13 +44,20 @@ pub fn Backlog.empty(goals: Tree) -> Backlog {
   Backlog { branches: SideTable.filled_by(goals.contexts, _ => Branch {}) }
 }
 
-// Every goal starts out waiting.
-pub fn Backlog.new(goals: Tree) -> Backlog {
-  claim result.fits(goals) and result.goal_count() == goals.goals.size
-  claim every goal: GoalId { result.has(goal, goals) == (Int(goal) < goals.goals.size) }
+// Every goal starts out waiting, unless its verdict is reused.
+pub fn Backlog.new(goals: Tree, reused: Map<GoalId, Finding> = Map()) -> Backlog {
+  claim result.fits(goals)
+  claim result.goal_count()
+    == range_list(0, goals.goals.size).count(number => not reused.has(GoalId(number)))
+  claim every goal: GoalId {
+    result.has(goal, goals) == (Int(goal) < goals.goals.size and not reused.has(goal))
+  }
 
   var backlog = Backlog.empty(goals)
-  for goal: GoalId, _ in goals.goals { backlog.add(goal, goals) }
+  for goal: GoalId, _ in goals.goals {
+    if not reused.has(goal) { backlog.add(goal, goals) }
+  }
+
   backlog
 }
 

@@ -4,9 +4,10 @@
 // A statement is "LABEL MILLISECONDS ACT...". The first time that any checker gets it, it does the
 // first act, and so on, and the last act repeats.
 import ./dispatcher { Dispatcher, Effort, Policy, SlotId }
+import ./findings { Finding }
 import ./ledger { Outcome }
 import ./outline
-import ./tree { ContextId, Tree }
+import ./tree { ContextId, GoalId, Tree }
 
 // `quit` and `ramble` answer with ok, or prove the goal, and then at once exit or print a stray
 // line.
@@ -32,6 +33,7 @@ pub data Load { stack: List<Text>, act: Act, is_fresh: Bool, due: Duration }
 pub data Record {
   goals: Tree,
   outcomes: List<Outcome>,
+  arrivals: List<GoalId>,
   attempts: List<Attempt>,
   loads: List<Load>,
   effort: Effort,
@@ -88,8 +90,9 @@ pub fn run(
   retract: Str = "retract 1 ok",
   shortage: Shortage? = none,
   lifespan: Size? = none,
+  reused: Map<GoalId, Finding> = Map(),
 ) -> Record {
-  var state = Dispatcher.new(outline.parse(text), policy)
+  var state = Dispatcher.new(outline.parse(text), policy, reused)
   var bench = Bench { hello, retract, shortage, lifespan }
   loop {
     for order in state.plan(bench.now) {
@@ -115,6 +118,7 @@ pub fn run(
   Record {
     goals: state.goals,
     outcomes,
+    arrivals: state.ledger.arrivals,
     attempts: bench.attempts,
     loads: bench.loads,
     effort: state.effort,

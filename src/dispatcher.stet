@@ -4,6 +4,7 @@ part last_tries
 
 import printf
 import ./backlog { Backlog }
+import ./findings { Finding }
 import ./ledger { Fault, Ledger, Obstacle, Outcome, State, excerpt }
 import ./protocol { Reply, Request }
 import ./routing { Position, ReloadWeight, Situation }
@@ -270,13 +271,24 @@ spec fn Dispatcher.blocks_only(
 // How often an idle checker reconsiders, since the others' requests become overdue as time passes.
 const rethink_interval = 20ms
 
-pub fn Dispatcher.new(take goals: Tree, policy: Policy) -> Dispatcher {
+pub fn Dispatcher.new(
+  take goals: Tree,
+  policy: Policy,
+  reused: Map<GoalId, Finding> = Map(),
+) -> Dispatcher {
+  // A reused goal has its verdict from the start, and every other waits.
+  claim every goal: GoalId, _ in result.goals.goals {
+    result.ledger.state(goal).finding() == reused.get(goal)
+      and (reused.has(goal) or result.ledger.state(goal) is :waiting)
+  }
+
+  waiting = Backlog.new(goals, reused)
   Dispatcher {
-    ledger: Ledger.new(goals),
+    ledger: Ledger.new(goals, reused),
     policy,
-    backlog: Backlog.new(goals),
     timings: Timings.new(goals),
-    slots: List.filled(min(policy.jobs, goals.goals.size), Slot.vacant),
+    slots: List.filled(min(policy.jobs, waiting.goal_count()), Slot.vacant),
+    backlog: waiting,
     goals,
   }
 }

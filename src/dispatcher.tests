@@ -333,6 +333,7 @@ fn expect_justified(run: Record, sequents: [Sequent], retries: Int) {
     expect (outcome is :fault(:timed_out)) == (last_act == :hang)
     expect (outcome is :fault(:ended(_) | :off_protocol(_))) == (failures > retries)
     expect attempts.size <= failures + 1 and outcome is not :interrupted
+    expect run.arrivals.has(GoalId(number)) == (outcome is not :blocked(_, _))
 
     // Crashes only count if the last was on a fresh checker, unless those can't get to the goal.
     if retries > 0 and failures > retries and not attempts[retries].is_fresh {
@@ -448,4 +449,39 @@ test "one healthy checker loads each shared beginning once" (lists: List<List<Le
   run = bench.run(outline_of(sequents, _ => "50 ok"), one_job)
   expect run.outcomes.all(outcome => outcome == proved)
   expect run.effort.loads == beginnings.size
+}
+
+test "outcomes are listed in the order of their arrival" {
+  text = "goal g: g 3000 proved\ngoal h: h 1000 refuted\ngoal i: i 2000 proved"
+  expect bench.run(text, Policy { ..four_jobs, reload_weight: 0 }).arrivals
+    == [GoalId(1), GoalId(2), GoalId(0)]
+}
+
+test "a reused verdict stands under a rejected assumption, or if no checker starts" {
+  text = "assume a 1 rejected\n goal g: g 1 proved\n goal h: h 1 proved"
+  reused = Map.of_pairs([(GoalId(1), Finding.refuted("earlier"))])
+  run = bench.run(text, one_job, hello: "hello 1 {each("ok", "crash")}", reused: reused)
+  expect run.outcomes[0] is :blocked(_, _) and run.outcomes[1] == :refuted("earlier")
+}
+
+test "the checkers do just what they would if the reused goals weren't in the file" (
+  sequents: FewSequents,
+  is_reused: [Bool; 8],
+  jobs: FewJobs,
+  script: Script,
+) {
+  text = outline_of(sequents, letter => if letter is :c { "200 {spell(script)}" } else { "30 ok" })
+  var reused = Map<GoalId, Finding>(), without = copy text
+  for number in 0..sequents.size {
+    if not is_reused[number] { continue }
+    reused[GoalId(number)] = :proved("earlier")
+    without = without.replace("goal g{number}:", "#")
+  }
+
+  run = bench.run(text, Policy { ..one_job, jobs }, reused: reused)
+  plain = bench.run(without, Policy { ..one_job, jobs })
+  expect run.attempts == plain.attempts and run.loads == plain.loads
+  expect run.effort == plain.effort and run.took == plain.took
+  expect run.outcomes.filter(outcome => outcome != :proved("earlier")) == plain.outcomes
+  for goal, _ in reused { expect run.outcomes[Int(goal)] == :proved("earlier") }
 }

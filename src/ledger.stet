@@ -1,4 +1,5 @@
 // What has become of each goal.
+import ./findings { Finding }
 import ./lines { cut_mark }
 import ./tree { ContextId, GoalId, Tree }
 
@@ -31,10 +32,27 @@ pub type Outcome =
 
 pub type State = waiting | running | settled(Outcome)
 
-pub type Ledger { pub readonly states: List<State> }
+pub fn State.finding(self) -> Finding? {
+  match self {
+    :settled(:proved(note)) => :proved(note)
+    :settled(:refuted(note)) => :refuted(note)
+    else => none
+  }
+}
 
-pub fn Ledger.new(goals: Tree) -> Ledger {
-  Ledger { states: List.filled(goals.goals.size, State.waiting) }
+pub type Ledger {
+  pub readonly states: List<State>,
+  pub readonly arrivals: List<GoalId> = [],  // the goals whose tries gave an outcome, in that order
+}
+
+pub fn Ledger.new(goals: Tree, reused: Map<GoalId, Finding> = Map()) -> Ledger {
+  states = List<State>.filled_by(goals.goals.size, number => match reused.get(GoalId(number)) {
+    some(:proved(note)) => :settled(:proved(note))
+    some(:refuted(note)) => :settled(:refuted(note))
+    none => :waiting
+  })
+
+  Ledger { states }
 }
 
 pub fn Ledger.state(self, goal: GoalId) -> read State { @states[Int(goal)] }
@@ -57,6 +75,7 @@ pub fn Ledger.settle(edit self, goal: GoalId, take outcome: Outcome) {
   proved require @states.get(Int(goal)) is some(:running)
 
   @states[Int(goal)] = :settled(outcome)
+  @arrivals.push(goal)
 }
 
 // Gives up on the goals that are waiting beneath `context`.
