@@ -8,7 +8,9 @@ import system
 import tasks
 import unix
 import ./dispatcher { Dispatcher, Jobs, Policy, Retries, TimeLimit }
+import ./keeper { Keeper, NotVerdicts }
 import ./outline
+import ./questions { Identity }
 import ./report { Report }
 import ./routing { ReloadWeight }
 import ./runner
@@ -23,13 +25,17 @@ data Options {
   load_timeout: TimeLimit = 10m,    // the time limit to start, to assume or to retract
   retries: Retries = 1,             // how often to repeat a request that a checker died on
   reload_weight: ReloadWeight = 1,  // the seconds of waiting that a second of reloading must save
-}
+  keep: cli.File?,                  // the file that keeps verdicts between runs
+  checker_version: Text?,           // change this to stop reusing what an earlier checker said
+} where keep is not none or checker_version is none, "--checker-version needs --keep"
 
 Options is cli.Cli {
   goals as "-g --goals FILE"
   checker as "CHECKER"
   arguments as "ARGUMENT"
   jobs as "-j --jobs"
+  keep as "--keep FILE"
+  checker_version as "--checker-version TEXT"
 }
 
 fn Options.policy(self) -> Policy {
@@ -42,16 +48,25 @@ fn Options.policy(self) -> Policy {
   }
 }
 
+fn Options.identity(self) -> Identity {
+  Identity {
+    program: @checker.text(),
+    arguments: @arguments.texts(),
+    version: @checker_version else "",
+  }
+}
+
 // How long there is after a signal to stop the checkers and print the remaining lines.
 const signal_grace = 5s
 
 // The lines are printed by a task of their own, so that a slow reader can't hold up the checkers.
-fn check_and_print(edit state: Dispatcher, checker: Command) -> u8 {
+fn check_and_print(edit state: Dispatcher, checker: Command, edit keeping: Keeper?) -> u8 {
   var results = Report.new()
   _ = Queue<Text>.new(system.no_limit).with_handle(
     unprinted => tasks.all(
       () => {
         runner.run(edit state, checker, progress => {
+          if edit keeping is some(kept) { kept.keep_arrivals(progress.ledger) }
           lines = results.new_lines(progress.ledger, progress.goals)
           if not lines.is_empty() and not queue.try_put(unprinted, lines) {
             panic("the queue is open and has no limit")
@@ -66,8 +81,18 @@ fn check_and_print(edit state: Dispatcher, checker: Command) -> u8 {
     )
   )
 
-  io.print_error(results.summary(state.effort))
+  io.print_error(results.summary(state.effort, keeping?.reused.size))
   results.exit_code()
+}
+
+fn check_and_keep(edit state: Dispatcher, checker: Command, edit keeping: Keeper?) -> u8 {
+  exit_code = check_and_print(edit state, checker, edit keeping) catch e {
+    io.report(3, "warmstack: output was lost: {e}")
+  }
+
+  edit kept = keeping else return exit_code
+  kept.finish() catch e { return io.report(3, "warmstack: verdicts weren't kept: {e}") }
+  exit_code
 }
 
 fn main() -> u8 {
@@ -81,10 +106,21 @@ fn main() -> u8 {
     return io.report(2, "warmstack: line {e.line}: {e.mistake.message}")
   }
 
+  var keeping: Keeper? = none
+  if options.keep is some(file) {
+    keeping = Keeper.open(file.path(), questions.of_goals(options.identity(), goals)) catch e {
+      return io.report(2, match e {
+        NotVerdicts(_) => "warmstack: {file} isn't a file of kept verdicts"
+        io.Error { reason: :busy, .. } => "warmstack: another run is using {file}"
+        io.Error(cause) => "warmstack: can't keep verdicts in {cause}"
+      })
+    }
+  }
+
   checker = exec.any_program(options.checker.setting(), options.arguments.texts())
-  var state = Dispatcher.new(goals, options.policy())
+  var state = Dispatcher.new(goals, options.policy(), keeping?.reused else Map())
   (exit_code, received) = sockets.until_signal([:int, :term, :hup], signal_grace, () => {
-    check_and_print(edit state, checker) catch e { io.report(3, "warmstack: output was lost: {e}") }
+    check_and_keep(edit state, checker, edit keeping)
   })
 
   if received is some(signal) { Signals.exit_with_signal(signal) }

@@ -1,7 +1,7 @@
 // These tests run the real main on a simulated machine, with scripted checkers.
 import exec { Script, ScriptStep }
 import tasks
-import server/scenarios { CommandResult, run_command, start_command }
+import server/scenarios { CommandResult, read_file, run_command, start_command, write_file }
 
 fn with_tool(scene: fn()) {
   goals = "assume a\n  goal g: x\n  goal h: y\n"
@@ -154,5 +154,76 @@ test "a goal with no space after its colon is refused before any checker starts"
     }
 
     expect Exec.calls.is_empty()
+  })
+}
+
+// A checker that gets these requests after its hello, and gives these replies.
+fn exchanging(exchanges: [(Str, Str)]) -> Script {
+  var steps: List<ScriptStep> = [:read_until("1 hello\n"), :stdout("1 ok\n")]
+  for at, (request, reply) in exchanges {
+    steps += [:read_until("{at + 2} {request}\n"), :stdout("{at + 2} {reply}\n")]
+  }
+
+  Script { steps: steps + [:read_to_end] }
+}
+
+const keeping_command = "--keep kept -j 1 -g goals checker"
+
+fn answers_both() -> Script {
+  exchanging([("assume a", "ok"), ("try x", "proved by cases"), ("try y", "refuted y=0")])
+}
+
+test "a second run reuses the verdicts, starts no checker and writes nothing" with scenarios {
+  with_tool(() => {
+    Exec.register("checker", answers_both())
+    expect run_command(keeping_command).stderr.ends_with("0 lost, 0 reused)\n")
+    before = read_file("kept")
+    expect run_command(keeping_command) == CommandResult {
+      exit_code: 1,
+      stdout: "proved g: by cases\nrefuted h: y=0\n",
+      stderr: "1 proved, 1 refuted, 0 unknown (0 loads, 0 retractions, 0 checkers started, 0 lost, 2 reused)\n",
+    }
+
+    expect Exec.calls.size == 1 and read_file("kept") == before
+  })
+}
+
+fn refusal(message: Str) -> CommandResult {
+  CommandResult { exit_code: 2, stderr: "warmstack: {message}\n" }
+}
+
+test "a run that can't keep verdicts is refused, and touches no file" with scenarios {
+  with_tool(() => {
+    Exec.register("checker", Script {})
+    before = read_file("goals")
+    expect run_command("--keep goals -g goals checker")
+      == refusal("goals isn't a file of kept verdicts")
+    expect run_command("--keep no/kept -g goals checker")
+      == refusal("can't keep verdicts in \"no/kept\": no such file or folder")
+    expect run_command("--keep kept checker", input: "goal g: x\ngoal g: y")
+      == refusal("line 2: an earlier goal has this name")
+
+    lone = run_command("--checker-version '' -g goals checker")
+    expect lone.exit_code == 2 and lone.stderr.contains("--checker-version needs --keep")
+    expect Exec.calls.is_empty() and read_file("goals") == before and read_file("kept") is none
+  })
+}
+
+test "no unknown is kept, and an empty file stays empty" with scenarios {
+  with_tool(() => {
+    write_file("kept", "")
+    Exec.register(
+      "checker",
+      each(
+        loads_and([:stdout("3 unknown\n"), :read_to_end]),
+        loads_and([:stdout("3 proved")], code: 7),
+        loads_and([:stdout("2 proved\n"), :read_to_end]),
+        loads_and([:sleep(3s), :stdout("3 proved\n"), :read_to_end]),
+        exchanging([("assume a", "rejected")]),
+      ),
+    )
+
+    run = run_command("--timeout 2s {keeping_command}")
+    expect run.stderr.starts_with("0 proved, 0 refuted, 2 unknown") and read_file("kept") == ""
   })
 }

@@ -43,14 +43,16 @@ pub fn Report.new_lines(edit self, outcomes: Ledger, goals: Tree) -> Text {
   lines
 }
 
-pub fn Report.summary(self, effort: Effort) -> Text {
+// `reused` is none unless the run keeps its verdicts.
+pub fn Report.summary(self, effort: Effort, reused: Size? = none) -> Text {
   counts = Verdict.all.map(kind => "{@verdicts.count(given => given == kind)} {kind.name}")
-  work = [
+  var work: List<Text> = [
     effort.loads.with_noun("load", "loads"),
     effort.retracts.with_noun("retraction", "retractions"),
     effort.starts.with_noun("checker started", "checkers started"),
     "{effort.losses} lost",
   ]
+  if reused is some(count) { work.push("{count} reused") }
   "{counts.join(", ")} ({work.join(", ")})"
 }
 

@@ -1,0 +1,77 @@
+// One run's use of a file of verdicts. No other run can have the file until the keeper is dropped.
+import io
+import ./entries { Entry, header }
+import ./findings { Finding, Findings }
+import ./ledger { Ledger }
+import ./questions { Question }
+import ./tree { GoalId }
+
+// A run that has just been killed keeps its lock until the system has freed its memory.
+const lock_patience = 250ms
+
+pub data NotVerdicts {}
+
+pub unique type Keeper {
+  pub readonly reused: Map<GoalId, Finding>,
+  log: io.Appender,
+  asked: List<Question>,  // each goal's
+  known: Findings,
+  arrivals_seen: Size = 0,
+  failure: io.Error? = none,  // the first write that failed
+}
+
+// Changes nothing in a file that it refuses.
+pub fn Keeper.open(path: Path, take asked: List<Question>) -> Keeper {
+  var log = io.open_appender(path, wait: lock_patience)
+
+  // A file that was named by mistake may be huge, so its start is read first.
+  if not entries.is_recognizable(log.file.reader(max_bytes: header.size).read_all()) {
+    fail NotVerdicts {}
+  }
+
+  contents = log.file.read_all()
+  if contents.size < header.size {
+    log.add(header.bytes[contents.size..])
+    log.sync()  // Otherwise a power cut could leave a file that isn't recognizable.
+  } else {
+    log.cut_to(entries.whole_size(contents))
+  }
+
+  known = entries.parse(contents)
+  Keeper { reused: reusable(known, asked), log, asked, known }
+}
+
+fn reusable(known: Findings, asked: [Question]) -> Map<GoalId, Finding> {
+  var reused = Map<GoalId, Finding>()
+  for number, question in asked {
+    if known.by_question.get(question) is some(finding) { reused[GoalId(number)] = finding }
+  }
+
+  reused
+}
+
+// Writes the verdicts that have arrived since the last call. A failure is left for `finish`, so
+// that the run goes on.
+pub fn Keeper.keep_arrivals(edit self, outcomes: Ledger) {
+  for goal in outcomes.arrivals[@arrivals_seen..] {
+    finding = outcomes.state(goal).finding() else continue
+    entry = Entry { question: @asked[Int(goal)], finding }
+    if not @known.learn(entry.question, entry.finding) { continue }
+    as_cleanup(() => @log.add(entry.line())) catch e {
+      if @failure is none { @failure = e }
+    }
+  }
+
+  @arrivals_seen = outcomes.arrivals.size
+}
+
+// Fails if any verdict wasn't kept.
+pub fn Keeper.finish(edit self) {
+  as_cleanup(() => {
+    // A run that learns nothing doesn't grow even an empty file.
+    if @log.size == header.size { @log.cut_to(0) }
+    @log.sync()
+  })
+
+  if @failure is some(failure) { fail failure }
+}
