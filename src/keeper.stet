@@ -32,7 +32,7 @@ pub fn Keeper.open(path: Path, take asked: List<Question>) -> Keeper {
   contents = log.file.read_all()
   if contents.size < header.size {
     log.add(header.bytes[contents.size..])
-    log.sync()  // Otherwise a power cut could leave a file that isn't recognizable.
+    log.sync()  // So that a power cut later in the run leaves the file recognizable.
   } else {
     log.cut_to(entries.whole_size(contents))
   }

@@ -1,7 +1,11 @@
 // These tests run the real main on a simulated machine, with scripted checkers.
 import exec { Script, ScriptStep }
 import tasks
-import server/scenarios { CommandResult, read_file, run_command, start_command, write_file }
+import server/scenarios {
+  CommandResult, read_file, read_file_bytes, remove_file, run_command, set_disk_fault,
+  start_command, write_file,
+}
+import ./entries { header }
 
 fn with_tool(scene: fn()) {
   goals = "assume a\n  goal g: x\n  goal h: y\n"
@@ -225,5 +229,105 @@ test "no unknown is kept, and an empty file stays empty" with scenarios {
 
     run = run_command("--timeout 2s {keeping_command}")
     expect run.stderr.starts_with("0 proved, 0 refuted, 2 unknown") and read_file("kept") == ""
+  })
+}
+
+test "a verdict outlasts a signal, even if its line was waiting" with scenarios {
+  with_tool(() => {
+    write_file("goals", "assume a\n goal g: x\ngoal h: y\n")
+    Exec.register("checker", exchanging([("try y", "proved early"), ("assume a", "ok")]))
+    first = start_command(keeping_command)
+    _ = tasks.sleep(1s)
+    expect first.stdout() == ""
+    first.signal(each(:int, :term, :hup, :kill))
+    expect first.wait_for_exit(1s) is not none
+
+    second = start_command(keeping_command)
+    _ = tasks.sleep(1s)
+    second.signal(:term)
+    expect second.wait_for_exit(1s) == 143
+    expect second.stdout() == "unknown g: the run was interrupted\nproved h: early\n"
+    expect second.stderr().ends_with(" 1 reused)\n")
+  })
+}
+
+test "a file that another run is using is refused" with scenarios {
+  with_tool(() => {
+    Exec.register("checker", loads_and([:stdout("3 proved\n"), :read_to_end]))
+    first = start_command(keeping_command)
+    _ = tasks.sleep(1s)
+    before = read_file("kept")
+    expect run_command(keeping_command) == refusal("another run is using kept")
+    expect Exec.calls.size == 1 and read_file("kept") == before
+    first.signal(:kill)
+  })
+}
+
+const both_lines = "proved g: by cases\nrefuted h: y=0\n"
+
+test "a goal whose entry is cut off or damaged is tried and kept again" with scenarios {
+  with_tool(() => {
+    Exec.register_once("checker", answers_both())
+    Exec.register("checker", refutes_one())
+    _ = run_command(keeping_command)
+    whole = read_file("kept") else panic("the run made the file")
+    write_file("kept", each(whole[..whole.size - 9], whole.replace("refuted", "proved")[..]))
+    for reused in [1, 2] {
+      run = run_command(keeping_command)
+      expect run.stdout == both_lines and run.stderr.ends_with(" {reused} reused)\n")
+    }
+  })
+}
+
+test "a run whose verdicts can't be written still reports every goal" with scenarios {
+  with_tool(() => {
+    Exec.register("checker", Script { steps: [ScriptStep.sleep(2s)] + answers_both().steps })
+    process = start_command(keeping_command)
+    _ = tasks.sleep(1s)
+    if each(true, false) { set_disk_fault(each(:full, :error)) } else { remove_file("kept") }
+    expect process.wait_for_exit(10s) == 3 and process.stdout() == both_lines
+    expect process.stderr().contains("warmstack: verdicts weren't kept: \"kept")
+  })
+}
+
+test "a new file on a full disk is refused before any checker starts" with scenarios {
+  with_tool(() => {
+    Exec.register("checker", Script {})
+    set_disk_fault(:full)
+    run = run_command(keeping_command)
+    expect run.exit_code == 2 and run.stderr.contains("can't keep verdicts in \"kept\"")
+    expect Exec.calls.is_empty()
+  })
+}
+
+// It proves up to two goals beneath the assumption, whichever they are.
+fn proves_any() -> Script {
+  loads_and([:stdout("3 proved\n"), :read_until("4 try "), :stdout("4 proved\n"), :read_to_end])
+}
+
+fn expect_to_resume() {
+  expect run_command(keeping_command).stdout == "proved g\nproved h\n"
+  last = run_command(keeping_command)
+  expect last.stdout == "proved g\nproved h\n" and last.stderr.ends_with(" 2 reused)\n")
+}
+
+test "a kill or a failing disk at any moment leaves nothing to repair" with scenarios {
+  with_tool(() => {
+    Exec.register("checker", proves_any())
+    _ = simulate(except: [:power_loss], () => run_command(keeping_command))
+    expect_to_resume()
+  })
+}
+
+test "nor does a power cut, unless it tears a new file's first line" with scenarios {
+  with_tool(() => {
+    Exec.register("checker", proves_any())
+    _ = simulate(() => run_command(keeping_command))
+    left = read_file_bytes("kept") else []
+    if left.size <= header.size and not header.bytes.starts_with(left) {
+      expect run_command(keeping_command) == refusal("kept isn't a file of kept verdicts")
+    } else {
+      expect_to_resume()
+    }
   })
 }
