@@ -12,6 +12,9 @@ import ./questions { Question }
 // No file of goals begins with any of this.
 pub const header = "warmstack verdicts 1\n"
 
+// Written over the start of an entry's line, this makes its checksum wrong.
+pub const strike_mark = "#"
+
 pub data Entry { question: Question, finding: Finding }
 
 Entry is Json { is_saved = true }

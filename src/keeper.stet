@@ -1,6 +1,6 @@
 // One run's use of a file of verdicts. No other run can have the file until the keeper is dropped.
 import io
-import ./entries { Entry, header }
+import ./entries { Entry, header, strike_mark }
 import ./findings { Finding, Findings }
 import ./ledger { Ledger }
 import ./questions { Question }
@@ -14,8 +14,10 @@ pub data NotVerdicts {}
 pub unique type Keeper {
   pub readonly reused: Map<GoalId, Finding>,
   log: io.Appender,
+  in_place: io.File,      // the same file, to strike out entries
   asked: List<Question>,  // each goal's
   known: Findings,
+  written_at: Map<Question, Size> = Map(),  // where this run's entries begin
   arrivals_seen: Size = 0,
   failure: io.Error? = none,  // the first write that failed
 }
@@ -23,6 +25,7 @@ pub unique type Keeper {
 // Changes nothing in a file that it refuses.
 pub fn Keeper.open(path: Path, take asked: List<Question>) -> Keeper {
   var log = io.open_appender(path, wait: lock_patience)
+  in_place = io.open_to_write(path, create: false)
 
   // A file that was named by mistake may be huge, so its start is read first.
   if not entries.is_recognizable(log.file.reader(max_bytes: header.size).read_all()) {
@@ -38,7 +41,7 @@ pub fn Keeper.open(path: Path, take asked: List<Question>) -> Keeper {
   }
 
   known = entries.parse(contents)
-  Keeper { reused: reusable(known, asked), log, asked, known }
+  Keeper { reused: reusable(known, asked), log, in_place, asked, known }
 }
 
 fn reusable(known: Findings, asked: [Question]) -> Map<GoalId, Finding> {
@@ -57,12 +60,23 @@ pub fn Keeper.keep_arrivals(edit self, outcomes: Ledger) {
     finding = outcomes.state(goal).finding() else continue
     entry = Entry { question: @asked[Int(goal)], finding }
     if not @known.learn(entry.question, entry.finding) { continue }
-    as_cleanup(() => @log.add(entry.line())) catch e {
+    as_cleanup(() => @write(entry)) catch e {
       if @failure is none { @failure = e }
     }
   }
 
   @arrivals_seen = outcomes.arrivals.size
+}
+
+fn Keeper.write(edit self, entry: Entry) {
+  // The proof that a refutation overrules would count again if the refutation were ever lost.
+  if @written_at.get(entry.question) is some(overruled) {
+    @in_place.write_at(overruled, strike_mark)
+  }
+
+  start = @log.size
+  @log.add(entry.line())
+  @written_at[entry.question] = start
 }
 
 // Fails if any verdict wasn't kept.
