@@ -51,3 +51,15 @@ pub fn parse(contents: [u8]) -> Findings {
 
   known
 }
+
+// A whole file, with one entry for each of the `wanted` questions that's known.
+pub fn file_with_only(wanted: [Question], known: Findings) -> Text {
+  var lines = ""
+  for question in Set.of(wanted) {
+    if known.by_question.get(question) is some(finding) {
+      lines.add(Entry { question, finding }.line())
+    }
+  }
+
+  if lines.is_empty() { lines } else { header + lines }
+}

@@ -44,3 +44,19 @@ test "a flipped bit costs its own entry, and the next too if it joins their line
     contents[at] ^= 1 << bit
   }
 }
+
+type FewNumbers = List<Number> where it.size <= 12
+type Number = Int where 0 <= it < 10
+
+test "a pruned file has each wanted entry once, and no other" (
+  kept: FewFindings,
+  wanted: FewNumbers,
+) {
+  pruned = file_with_only(wanted.map(number => question(number)), parse(file_of(kept)))
+  left = parse(pruned).by_question
+  for number in 0..10 {
+    expect left.get(question(number)) == if wanted.has(number) { kept.get(number) } else { none }
+  }
+
+  expect pruned.lines().size == if left.is_empty() { 0 } else { 1 + left.size }
+}

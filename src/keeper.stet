@@ -13,6 +13,7 @@ pub data NotVerdicts {}
 
 pub unique type Keeper {
   pub readonly reused: Map<GoalId, Finding>,
+  path: Path,
   log: io.Appender,
   in_place: io.File,      // the same file, to strike out entries
   asked: List<Question>,  // each goal's
@@ -41,7 +42,7 @@ pub fn Keeper.open(path: Path, take asked: List<Question>) -> Keeper {
   }
 
   known = entries.parse(contents)
-  Keeper { reused: reusable(known, asked), log, in_place, asked, known }
+  Keeper { reused: reusable(known, asked), path, log, in_place, asked, known }
 }
 
 fn reusable(known: Findings, asked: [Question]) -> Map<GoalId, Finding> {
@@ -89,3 +90,7 @@ pub fn Keeper.finish(edit self) {
 
   if @failure is some(failure) { fail failure }
 }
+
+// Drops all but this run's questions. A new file takes the old one's place in one step, so a kill
+// leaves one or the other. The lock doesn't cover the new file, so this has to come last.
+pub fn Keeper.prune(take self) { io.save(@path, entries.file_with_only(@asked, @known)) }

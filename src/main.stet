@@ -27,7 +27,10 @@ data Options {
   reload_weight: ReloadWeight = 1,  // the seconds of waiting that a second of reloading must save
   keep: cli.File?,                  // the file that keeps verdicts between runs
   checker_version: Text?,           // change this to stop reusing what an earlier checker said
-} where keep is not none or checker_version is none, "--checker-version needs --keep"
+  prune: Bool,                      // end by dropping the kept verdicts of all but these goals
+}
+  where keep is not none or checker_version is none, "--checker-version needs --keep",
+    keep is not none or not prune, "--prune needs --keep"
 
 Options is cli.Cli {
   goals as "-g --goals FILE"
@@ -85,13 +88,29 @@ fn check_and_print(edit state: Dispatcher, checker: Command, edit keeping: Keepe
   results.exit_code()
 }
 
-fn check_and_keep(edit state: Dispatcher, checker: Command, edit keeping: Keeper?) -> u8 {
+fn check_and_keep(
+  edit state: Dispatcher,
+  checker: Command,
+  edit keeping: Keeper?,
+  should_prune: Bool,
+) -> u8 {
+  // Entries are dropped only on request, by a run that would otherwise exit with 0 or 1.
+  claim before Keeper.prune(_) {
+    should_prune and check_and_print returned 0 | 1 and Keeper.finish returned _
+  }
+
   exit_code = check_and_print(edit state, checker, edit keeping) catch e {
     io.report(3, "warmstack: output was lost: {e}")
   }
 
-  edit kept = keeping else return exit_code
+  var kept = keeping.take() else return exit_code
   kept.finish() catch e { return io.report(3, "warmstack: verdicts weren't kept: {e}") }
+  if should_prune and exit_code <= 1 and not tasks.is_canceled() {
+    kept.prune() catch e {
+      return io.report(3, "warmstack: the pruned verdicts weren't kept: {e}")
+    }
+  }
+
   exit_code
 }
 
@@ -120,7 +139,7 @@ fn main() -> u8 {
   checker = exec.any_program(options.checker.setting(), options.arguments.texts())
   var state = Dispatcher.new(goals, options.policy(), keeping?.reused else Map())
   (exit_code, received) = sockets.until_signal([:int, :term, :hup], signal_grace, () => {
-    check_and_keep(edit state, checker, edit keeping)
+    check_and_keep(edit state, checker, edit keeping, options.prune)
   })
 
   if received is some(signal) { Signals.exit_with_signal(signal) }

@@ -207,8 +207,11 @@ test "a run that can't keep verdicts is refused, and touches no file" with scena
     expect run_command("--keep kept checker", input: "goal g: x\ngoal g: y")
       == refusal("line 2: an earlier goal has this name")
 
-    lone = run_command("--checker-version '' -g goals checker")
-    expect lone.exit_code == 2 and lone.stderr.contains("--checker-version needs --keep")
+    for (option, value) in [("--checker-version", "''"), ("--prune", "")] {
+      lone = run_command("{option} {value} -g goals checker")
+      expect lone.exit_code == 2 and lone.stderr.contains("{option} needs --keep")
+    }
+
     expect Exec.calls.is_empty() and read_file("goals") == before and read_file("kept") is none
   })
 }
@@ -329,5 +332,52 @@ test "nor does a power cut, unless it tears a new file's first line" with scenar
     } else {
       expect_to_resume()
     }
+  })
+}
+
+const pruning_command = "--keep kept --prune -j 1 -g fewer checker"
+
+test "a prune drops the other questions or none, whatever fails meanwhile" with scenarios {
+  with_tool(() => {
+    Exec.register("checker", answers_both())
+    _ = run_command(keeping_command)
+    whole = read_file("kept") else panic("the run made the file")
+    pruned = whole.lines()[..2].join("\n") + "\n"
+    write_file("fewer", "assume a\n goal g: x\n")
+
+    run = simulate(() => run_command(pruning_command))
+    expect read_file("kept") == pruned or (run.exit_code != 0 and read_file("kept") == whole)
+    expect run_command(pruning_command).stdout == "proved g: by cases\n"
+    expect read_file("kept") == pruned and Exec.calls.size == 1
+  })
+}
+
+type Mishap = interrupted | no_checker | lost_output
+
+test "a run that ends badly prunes nothing" with scenarios {
+  with_tool(() => {
+    (mishap, code) =
+      each((Mishap.interrupted, 143), (Mishap.no_checker, 2), (Mishap.lost_output, 3))
+    Exec.register_once("checker", answers_both())
+    _ = run_command(keeping_command)
+    before = read_file("kept")
+
+    gives_up = loads_and([:sleep(2s), :stdout("3 unknown\n"), :read_to_end])
+    Exec.register("checker", Script { ..gives_up, runnable: mishap is not :no_checker })
+    write_file("fewer", "assume a\n goal new: z\n")
+    process = start_command(pruning_command)
+    _ = tasks.sleep(1s)
+    if mishap is :interrupted { process.signal(:term) }
+    if mishap is :lost_output { process.close_output() }
+    expect process.wait_for_exit(10s) == code and read_file("kept") == before
+  })
+}
+
+test "a prune and another run at once act as if they took turns" with scenarios {
+  with_tool(() => {
+    Exec.register("checker", proves_any())
+    write_file("fewer", "assume a\n goal new: z\n")
+    (first, second) = each((pruning_command, keeping_command), (keeping_command, pruning_command))
+    scenarios.check_concurrent(first, second, busy: ["another run is using"])
   })
 }
