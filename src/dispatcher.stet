@@ -123,7 +123,7 @@ pub type Dispatcher {
     }
   }
 
-  // Nothing but a line from a checker makes a proof or a refutation.
+  // Once a run has begun, nothing but a line from a checker makes a proof or a refutation.
   claim every method except [hear] {
     every goal: GoalId {
       if @state(goal) is some(:settled(:proved(_) | :refuted(_))) {
@@ -278,8 +278,11 @@ pub fn Dispatcher.new(
 ) -> Dispatcher {
   // A reused goal has its verdict from the start, and every other waits.
   claim every goal: GoalId, _ in result.goals.goals {
-    result.ledger.state(goal).finding() == reused.get(goal)
-      and (reused.has(goal) or result.ledger.state(goal) is :waiting)
+    match reused.get(goal) {
+      some(:proved(note)) => result.state(goal) == :settled(:proved(note))
+      some(:refuted(note)) => result.state(goal) == :settled(:refuted(note))
+      none => result.state(goal) == :waiting
+    }
   }
 
   waiting = Backlog.new(goals, reused)

@@ -46,6 +46,11 @@ pub fn Keeper.open(path: Path, take asked: List<Question>) -> Keeper {
 }
 
 fn reusable(known: Findings, asked: [Question]) -> Map<GoalId, Finding> {
+  claim every goal: GoalId {
+    result.get(goal)
+      == if asked.get(Int(goal)) is some(own) { known.by_question.get(own) } else { none }
+  }
+
   var reused = Map<GoalId, Finding>()
   for number, question in asked {
     if known.by_question.get(question) is some(finding) { reused[GoalId(number)] = finding }
@@ -57,6 +62,16 @@ fn reusable(known: Findings, asked: [Question]) -> Map<GoalId, Finding> {
 // Writes the verdicts that have arrived since the last call. A failure is left for `finish`, so
 // that the run goes on.
 pub fn Keeper.keep_arrivals(edit self, outcomes: Ledger) {
+  // All that's written is a goal's own proof or refutation, under that goal's question.
+  claim before Keeper.write(_, written) {
+    any number, state in outcomes.states {
+      (old @asked).get(number) == written.question and match written.finding {
+        :proved(note) => state == :settled(:proved(note))
+        :refuted(note) => state == :settled(:refuted(note))
+      }
+    }
+  }
+
   for goal in outcomes.arrivals[@arrivals_seen..] {
     finding = outcomes.state(goal).finding() else continue
     entry = Entry { question: @asked[Int(goal)], finding }

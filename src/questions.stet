@@ -31,16 +31,41 @@ fn Identity.digest(self) -> Question {
   extend(digest, :version, @version)
 }
 
+// The digest of a checker that has made each assumption on `path`, in order.
+spec fn after_assuming(start: Question, path: [ContextId], goals: Tree) -> Question {
+  last = path.last() else return start
+  earlier = after_assuming(start, path[..path.size - 1], goals)
+  assumption = goals.contexts.get(Int(last))?.assumption else return earlier
+  extend(earlier, :assumption, assumption.statement)
+}
+
 // The question of each goal, in order.
 pub fn of_goals(checker: Identity, goals: Tree) -> List<Question> {
+  // It's made of the checker, all the goal's own assumptions and its statement, and nothing else.
+  claim result.size == goals.goals.size
+  claim every number, goal in goals.goals {
+    assumed = after_assuming(checker.digest(), goals.path(goal.context), goals)
+    result[number] == extend(assumed, :goal, goal.statement)
+  }
+
+  start = checker.digest()
   var digests = SideTable<ContextId, Question>.new()
-  for context in goals.contexts {
+  for done, context in goals.contexts {
+    invariant digests.items.size == done
+    invariant every id in 0..done {
+      digests.items[id] == after_assuming(start, goals.contexts[id].path, goals)
+    }
+
     digests.push(match context.assumption {
       some(assumption) => {
         parent = context.path[context.path.size - 2]
-        extend(digests[parent], :assumption, assumption.statement)
+        prove goals.contexts[parent].path == context.path[..context.path.size - 1]
+        prove context.path.last() == ContextId(done)
+        earlier = digests[parent]
+        prove earlier == after_assuming(start, context.path[..context.path.size - 1], goals)
+        extend(earlier, :assumption, assumption.statement)
       }
-      none => checker.digest()
+      none => start
     })
   }
 

@@ -29,7 +29,7 @@ pub type Tree {
   pub readonly goals: List<Goal>,
   children: Map<(ContextId, Text), ContextId>,
 }
-  claim @goals.size <= 1 << 32  // Each goal has an id.
+  claim @goals.size <= 1 << 32 and @contexts.size <= 1 << 32  // Each has an id.
   claim every goal in @goals { Int(goal.context) < @contexts.size }
   claim every context in @contexts {
     every step in context.path { Int(step) < @contexts.size }
@@ -42,6 +42,11 @@ pub type Tree {
       and context.path.last() == id
       and not context.path[1..].has(root)
       and (context.assumption is none) == (id == root)
+  }
+
+  // Each step of a path is the context whose own path ends there.
+  claim every context in @contexts {
+    every depth, step in context.path { @contexts[step].path == context.path[..depth + 1] }
   }
 
   // `children` finds just the context that adds a statement to a parent, and leaves none out.
