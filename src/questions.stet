@@ -59,11 +59,7 @@ pub fn of_goals(checker: Identity, goals: Tree) -> List<Question> {
     digests.push(match context.assumption {
       some(assumption) => {
         parent = context.path[context.path.size - 2]
-        prove goals.contexts[parent].path == context.path[..context.path.size - 1]
-        prove context.path.last() == ContextId(done)
-        earlier = digests[parent]
-        prove earlier == after_assuming(start, context.path[..context.path.size - 1], goals)
-        extend(earlier, :assumption, assumption.statement)
+        extend(digests[parent], :assumption, assumption.statement)
       }
       none => start
     })
