@@ -2,6 +2,7 @@
 
 ## Open questions
 - Should a line depend on a request's number? Two kinds do, with or without `--keep`: a stray reply is quoted with its number, and a note that's cut at 1 MiB loses a byte for each digit of it. Reuse changes those numbers, as `--jobs` does, so rule 11 doesn't cover them. They're left alone, because nothing may change without `--keep`.
+- Should a power cut need no repair either? The ticket asks that only of a kill. One that tears a new file's first line leaves it unrecognizable, so it's refused.
 
 ## Rules that must always hold
 1. A goal is tried only under exactly its own assumptions, in order, with none left over from another.
