@@ -1,8 +1,7 @@
 # Notes
 
 ## Open questions
-- Should a line depend on a request's number? Two kinds do, with or without `--keep`: a stray reply is quoted with its number, and a note that's cut at 1 MiB loses a byte for each digit of it. Reuse changes those numbers, as `--jobs` does, so rule 11 doesn't cover them. They're left alone, because nothing may change without `--keep`.
-- Should a power cut need no repair either? The ticket asks that only of a kill. One that tears a new file's first line leaves it unrecognizable, so it's refused.
+- Should `--by-assumption` prove a goal whose assumptions no checker has accepted? The ticket makes no exception, but it doesn't lift rule 2 either, so a rejection still blocks the goal. That means its assumptions are still loaded. If that crashes, times out or is interrupted, the goal is unknown, since the mishap may hide a rejection (rule 10). Proving it regardless would save those loads, but would pass a malformed formula that's written twice.
 
 ## Rules that must always hold
 1. A goal is tried only under exactly its own assumptions, in order, with none left over from another.
@@ -15,7 +14,9 @@
 8. With retries allowed, a checker that exits only after it has given a verdict costs no goal, whatever the number of jobs.
 9. A verdict is reused only if that checker really gave it, for exactly that statement under exactly those assumptions, in order.
 10. A crash, a timeout, a kill or a damaged file of verdicts never becomes a proof or a refutation, in this run or a later one.
-11. With a checker that always answers a request the same way under the same assumptions, every goal's line is the same with `--keep` as without, however the goals were edited between runs.
+11. With a checker that always answers a request the same way under the same assumptions, every goal's line is the same with `--keep` as without, however the goals were edited between runs. But a quoted stray reply or a cut note may depend on its request's number.
+12. A goal is proved by assumption only by one of its own assumptions, with exactly its text.
+13. Without `--by-assumption`, no goal is proved that way, and one that repeats an assumption is treated like any other.
 
 ## Other rules
 - The checker's protocol and the file's format are this project's own, so an existing checker needs a small adapter.
@@ -36,9 +37,11 @@
 - Checkers are started only as they're needed. At the end, or to make room, they have one second to exit after their input closes. After a signal or a timeout they're killed at once.
 - The lines in a file of goals end with LF or CR LF. Any other line break inside a statement or a comment is refused.
 - A file with no goals prints no verdicts, and exits with 0.
-- A damaged entry in `--keep`'s file is passed over without a message, and stays until `--prune`. A file that's cut off inside its first line starts afresh, and one whose first line is damaged isn't recognizable.
+- A damaged entry in `--keep`'s file is passed over without a message, and stays until `--prune`. A file that's cut off inside its first line starts afresh, and one whose first line is damaged, even by a power cut, isn't recognizable.
 - A proof that a later refutation overrules is struck out of the file, so that losing the refutation can't bring it back.
 - A run waits a quarter of a second for a file that's in use, since a run that was just killed may still hold it. Anything but a regular file, or a link to one, is refused.
 - A full disk is found before any checker starts only if the file is missing or empty, and then leaves it empty. Otherwise it's found at the first new verdict.
 - After a write fails, later verdicts are still kept if they can be. Removing or replacing the file during a run counts as a failed write, and so does a prune that fails. That exit code, 3, outranks the 2 for a checker that won't start.
 - `--prune` replaces the file, so it has to be able to write in the file's folder.
+- With `--by-assumption`, a goal that repeats an assumption is proved at the `ok` for the last of its assumptions, even if that checker then crashes or another rejects one of them.
+- A proof by assumption is never kept. If such a goal already has a kept verdict, that shows its assumptions were accepted, so nothing is loaded and it counts as reused. Its line is still the proof by assumption, even over a refutation (rule 11), and the entry stays, even with `--prune`.
