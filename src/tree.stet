@@ -27,6 +27,7 @@ pub data Context {
 pub type Tree {
   pub readonly contexts: List<Context>,
   pub readonly goals: List<Goal>,
+  pub readonly repeats: Map<GoalId, ContextId> = Map(),  // empty until `mark_repeats`
   children: Map<(ContextId, Text), ContextId>,
 }
   claim @goals.size <= 1 << 32 and @contexts.size <= 1 << 32  // Each has an id.
@@ -61,6 +62,13 @@ pub type Tree {
       @contexts[context].beneath.has(goal)
         == (Int(goal) < @goals.size and @contexts[@goals[goal].context].path.has(context))
     }
+  }
+
+  // A goal is marked only with one of its own assumptions, which has exactly its text.
+  claim every goal, source in @repeats {
+    Int(goal) < @goals.size
+      and @contexts[@goals[goal].context].path.has(source)
+      and @statement(source) == @goals[goal].statement
   }
 
 pub const root = ContextId(0)
@@ -153,4 +161,22 @@ pub fn Tree.needs(self, goal: GoalId) -> [ContextId] {
   claim result.map(step => @statement(step)) == @statements(@goals[goal].context)
 
   @path(@goals[goal].context)
+}
+
+// Marks each goal that repeats one of its assumptions, to be proved by that and never tried.
+pub fn Tree.mark_repeats(edit self) {
+  claim @goals == old @goals and @contexts == old @contexts
+  claim every id: GoalId, goal in @goals {
+    @repeats.get(id) == innermost(goal.statement, @needs(id), @contexts)
+  }
+
+  for id: GoalId, goal in @goals {
+    source = innermost(goal.statement, @contexts[goal.context].path, @contexts) else continue
+    @repeats[id] = source
+  }
+}
+
+// The last step of `path` that assumes `statement`.
+fn innermost(statement: Str, path: [ContextId], contexts: [Context]) -> ContextId? {
+  path.last_where(step => contexts[Int(step)].assumption?.statement == statement)
 }

@@ -31,3 +31,24 @@ test "a goal is beneath each context on its path, and no other" {
   tree.add_goal(Goal { name: "g", statement: "p", context: ab })
   expect tree.contexts.map(context => context.beneath.size) == [1, 1, 1, 0, 0]
 }
+
+type Spelling = Int where 0 <= it <= 4
+
+const spellings: List<Statement> = ["a b", "a  b", "A b", "a", "a b c"]
+
+test "a goal is marked with the innermost of its own assumptions that has exactly its text" (
+  sequents: List<(List<Spelling>, Spelling)>,
+) {
+  var tree = Tree.new()
+  for (assumed, stated) in sequents {
+    context = tree.assume_all(assumed.map(spelling => spellings[spelling]))
+    tree.add_goal(Goal { name: "g", statement: spellings[stated], context })
+  }
+
+  expect tree.repeats.is_empty()
+  tree.mark_repeats()
+  for number, (assumed, stated) in sequents {
+    depth = assumed.find_last_where(spelling => spelling == stated)
+    expect tree.repeats.get(GoalId(number)) == depth.map(at => tree.needs(GoalId(number))[at + 1])
+  }
+}
