@@ -6,7 +6,8 @@ import ./tree { ContextId, GoalId, Tree, root }
 
 // What's waiting at one context and beneath it. A context is open while any goal waits there.
 pub data Branch {
-  own_goals: SortedMap<GoalId, ()> = SortedMap.new(),  // a proof can't see into a SortedSet
+  own_goals: SortedMap<GoalId, ()> = SortedMap.new(),    // a proof can't see into a SortedSet
+  own_repeats: SortedMap<GoalId, ()> = SortedMap.new(),  // those that won't be tried
   open_children: SortedSet<ContextId> = SortedSet.new(),
   goal_count: Size = 0,
   open_descendants: Size = 0,
@@ -74,7 +75,9 @@ pub fn Backlog.add(edit self, goal: GoalId, goals: Tree) {
 
   claim @goal_count() == (old self).goal_count() + if (old self).has(goal, goals) { 0 } else { 1 }
 
-  if @branches[goals.goals[goal].context].own_goals.put(goal, ()) is not none { return }
+  home = goals.goals[goal].context
+  if @branches[home].own_goals.put(goal, ()) is not none { return }
+  if goals.repeats.has(goal) { _ = @branches[home].own_repeats.put(goal, ()) }
   path = goals.needs(goal)
   var opened = 0
   for depth, context in reverse path {
@@ -100,7 +103,9 @@ pub fn Backlog.remove(edit self, goal: GoalId, goals: Tree) {
 
   claim @goal_count() == (old self).goal_count() - if (old self).has(goal, goals) { 1 } else { 0 }
 
-  if @branches[goals.goals[goal].context].own_goals.remove(goal) is none { return }
+  home = goals.goals[goal].context
+  if @branches[home].own_goals.remove(goal) is none { return }
+  _ = @branches[home].own_repeats.remove(goal)
   path = goals.needs(goal)
   var closed = 0
   for depth, context in reverse path {

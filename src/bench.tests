@@ -91,8 +91,11 @@ pub fn run(
   shortage: Shortage? = none,
   lifespan: Size? = none,
   reused: Map<GoalId, Finding> = Map(),
+  by_assumption: Bool = false,
 ) -> Record {
-  var state = Dispatcher.new(outline.parse(text), policy, reused)
+  var goals = outline.parse(text)
+  if by_assumption { goals.mark_repeats() }
+  var state = Dispatcher.new(goals, policy, reused)
   var bench = Bench { hello, retract, shortage, lifespan }
   loop {
     for order in state.plan(bench.now) {

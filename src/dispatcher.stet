@@ -380,6 +380,7 @@ pub fn Dispatcher.hear(edit self, slot: SlotId, line: Str, now: Duration) {
       checker.just_loaded = Loaded { context, earlier_faults }
       @loaded_at[context] = now
       _ = @last_tries.swap_remove(request)
+      @prove_repeats(context)
     }
     :rejected(context) => @block(context, :rejected(excerpt(reply.note)))
     :retracted => {}
@@ -526,6 +527,15 @@ fn Dispatcher.note_load(edit self, slot: SlotId, context: ContextId) {
   had_rival = @slots.count(other => other.takes_up(context, @goals)) > 1
   :running(checker) = edit @slots[slot] else panic("only a running checker loads")
   checker.had_rival = had_rival
+}
+
+// A goal that repeats an assumption waits until a checker has accepted all of its assumptions,
+// since a rejection of any would block it. It's settled before that checker could be sent it.
+fn Dispatcher.prove_repeats(edit self, accepted: ContextId) {
+  for goal in @backlog.at(accepted).own_repeats.keys() {
+    @ledger.prove_by_assumption(goal, @goals.repeats[goal])
+    @backlog.remove(goal, @goals)
+  }
 }
 
 fn stray(line: Str) -> Fault { :off_protocol(excerpt(printf.replace_control_chars(line))) }

@@ -485,3 +485,71 @@ test "the checkers do just what they would if the reused goals weren't in the fi
   expect run.outcomes.filter(outcome => outcome != :proved("earlier")) == plain.outcomes
   for goal, _ in reused { expect run.outcomes[Int(goal)] == :proved("earlier") }
 }
+
+test "a repeat is proved as soon as its assumptions are accepted, even if the checker then exits" {
+  statement = "a 1000 {each("ok", "quit", "ramble")}"
+  run = bench.run("assume {statement}\n goal g: {statement}", one_job, by_assumption: true)
+  expect run.outcomes == [:by_assumption(ContextId(1))] and run.attempts.is_empty()
+  expect run.took == 1001ms
+}
+
+// Turns each goal that has a letter in `copied` into a copy of that letter's assumption.
+fn outline_with_copies(sequents: [Sequent], copied: [Letter?], acts: fn(Letter) -> Text) -> Text {
+  var text = outline_of(sequents, acts)
+  for number in 0..sequents.size {
+    letter = copied[number] else continue
+    text = text.replace("goal g{number}:", "goal g{number}: {letter.name} {acts(letter)}\n#")
+  }
+
+  text
+}
+
+test "a repeat is blocked exactly if it's beneath an assumption that's never accepted" (
+  sequents: FewSequents,
+  copied: [Letter?; 8],
+  jobs: FewJobs,
+) {
+  trouble = each("rejected", "crash", "hang")
+  text = outline_with_copies(sequents, copied, letter => {
+    if letter is :c { "9 {trouble}" } else { "50 ok" }
+  })
+
+  run = bench.run(text, Policy { ..one_job, jobs }, by_assumption: true)
+  for number, goal in sequents {
+    is_blocked = goal.assumptions.has(:c)
+    is_repeat = copied[number] is some(letter) and goal.assumptions.has(letter)
+    expect (run.outcomes[number] is :blocked(_, _)) == is_blocked
+    expect (run.outcomes[number] is :by_assumption(_)) == (is_repeat and not is_blocked)
+    expect run.arrivals.has(GoalId(number)) == (not is_repeat and not is_blocked)
+  }
+}
+
+test "whatever the checkers do, a repeat is never tried, and is proved just if it was loaded" (
+  sequents: FewSequents,
+  copied: [Letter?; 8],
+  jobs: FewJobs,
+  retries: FewRetries,
+  lifespan: Lifespan,
+  scripts: [Script; 2],
+) {
+  text = outline_with_copies(sequents, copied, letter => {
+    if letter is :c { "200 {spell(scripts[0])}" } else { "30 ok" }
+  })
+
+  run = bench.run(
+    text,
+    Policy { ..one_job, jobs, retries, reload_weight: each(0, 1) },
+    hello: "hello 5 ok {spell(scripts[1])}",
+    lifespan: lifespan,
+    by_assumption: true,
+  )
+
+  expect not run.attempts.any(attempt => attempt.stack.has(attempt.label))
+  for number, goal in sequents {
+    own_stack = goal.assumptions.map(letter => "{letter.name}")
+    was_loaded =
+      run.loads.any(load => load.stack == own_stack and load.act is :ok | :quit | :ramble)
+    is_repeat = copied[number] is some(letter) and goal.assumptions.has(letter)
+    expect (run.outcomes[number] is :by_assumption(_)) == (is_repeat and was_loaded)
+  }
+}

@@ -21,9 +21,10 @@ pub type Fault = timed_out | ended(Text) | off_protocol(Excerpt)
 // Why a context can't be loaded.
 pub type Obstacle = rejected(Excerpt) | fault(Fault)
 
-// All but the first two are reported as unknown. The texts are the checker's notes.
+// All but the first three are reported as unknown. The texts are the checker's notes.
 pub type Outcome =
   | proved(Text)
+  | by_assumption(ContextId)
   | refuted(Text)
   | gave_up(Text)
   | fault(Fault)
@@ -76,6 +77,12 @@ pub fn Ledger.settle(edit self, goal: GoalId, take outcome: Outcome) {
 
   @states[Int(goal)] = :settled(outcome)
   @arrivals.push(goal)
+}
+
+pub fn Ledger.prove_by_assumption(edit self, goal: GoalId, source: ContextId) {
+  require @state(goal) is :waiting
+
+  @states[Int(goal)] = :settled(:by_assumption(source))
 }
 
 // Gives up on the goals that are waiting beneath `context`.

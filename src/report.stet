@@ -6,11 +6,11 @@ import ./tree { ContextId, GoalId, Tree, root }
 pub type Verdict = proved | refuted | unknown
 
 pub fn verdict(outcome: Outcome) -> Verdict {
-  claim (result is :proved) == (outcome is :proved(_))
+  claim (result is :proved) == (outcome is :proved(_) | :by_assumption(_))
   claim (result is :refuted) == (outcome is :refuted(_))
 
   match outcome {
-    :proved(_) => :proved
+    :proved(_) | :by_assumption(_) => :proved
     :refuted(_) => :refuted
     :gave_up(_) | :fault(_) | :blocked(_, _) | :interrupted => :unknown
   }
@@ -66,6 +66,10 @@ pub fn Report.exit_code(self) -> u8 {
 fn explain(outcome: Outcome, goals: Tree) -> Text {
   match outcome {
     :proved(note) | :refuted(note) => note
+    :by_assumption(source) => {
+      assumption = goals.contexts[source].assumption else panic("no goal repeats the root")
+      "by the assumption on line {assumption.line}"
+    }
     :gave_up(note) => with_note("the checker gave up", note)
     :fault(fault) => explain_fault(fault)
     :blocked(context, obstacle) => explain_block(context, obstacle, goals)

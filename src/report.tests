@@ -15,6 +15,7 @@ fn line_and_code(outcome: Outcome) -> (Text, u8) {
 }
 
 expect line_and_code(:proved("")) == ("proved g\n", 0)
+expect line_and_code(:by_assumption(ContextId(1))) == ("proved g: by the assumption on line 1\n", 0)
 expect line_and_code(:refuted("p=0")) == ("refuted g: p=0\n", 1)
 expect line_and_code(:gave_up("")) == ("unknown g: the checker gave up\n", 1)
 
