@@ -276,9 +276,11 @@ pub fn Dispatcher.new(
   policy: Policy,
   reused: Map<GoalId, Finding> = Map(),
 ) -> Dispatcher {
-  // A reused goal has its verdict from the start, and every other waits.
+  // A reused goal has its verdict from the start, or its proof by assumption. Every other waits.
   claim every goal: GoalId, _ in result.goals.goals {
     match reused.get(goal) {
+      some(_) if result.goals.repeats.get(goal) is some(source) =>
+        result.state(goal) == :settled(:by_assumption(source))
       some(:proved(note)) => result.state(goal) == :settled(:proved(note))
       some(:refuted(note)) => result.state(goal) == :settled(:refuted(note))
       none => result.state(goal) == :waiting

@@ -48,6 +48,9 @@ pub type Ledger {
 
 pub fn Ledger.new(goals: Tree, reused: Map<GoalId, Finding> = Map()) -> Ledger {
   states = List<State>.filled_by(goals.goals.size, number => match reused.get(GoalId(number)) {
+    // Any kept verdict shows that the checker accepts a repeat's assumptions. Its line has to be
+    // the one that it would get if they were loaded again.
+    some(_) if goals.repeats.get(GoalId(number)) is some(source) => :settled(:by_assumption(source))
     some(:proved(note)) => :settled(:proved(note))
     some(:refuted(note)) => :settled(:refuted(note))
     none => :waiting

@@ -28,6 +28,7 @@ data Options {
   keep: cli.File?,                  // the file that keeps verdicts between runs
   checker_version: Text?,           // change this to stop reusing what an earlier checker said
   prune: Bool,                      // end by dropping the kept verdicts of all but these goals
+  by_assumption: Bool,              // prove a goal that repeats an assumption, without trying it
 }
   where keep is not none or checker_version is none, "--checker-version needs --keep",
     keep is not none or not prune, "--prune needs --keep"
@@ -121,9 +122,11 @@ fn main() -> u8 {
   }
 
   text = input.utf8() else return io.report(2, "warmstack: the goals aren't UTF-8 text")
-  goals = outline.parse(text) catch e {
+  var goals = outline.parse(text) catch e {
     return io.report(2, "warmstack: line {e.line}: {e.mistake.message}")
   }
+
+  if options.by_assumption { goals.mark_repeats() }
 
   var keeping: Keeper? = none
   if options.keep is some(file) {

@@ -381,3 +381,61 @@ test "a prune and another run at once act as if they took turns" with scenarios 
     scenarios.check_concurrent(first, second, busy: ["another run is using"])
   })
 }
+
+const repeating_goals = "assume a\n goal g: a\n goal h: y\n"
+const repeating_lines = "proved g: by the assumption on line 1\nproved h\n"
+
+fn tries_only_y() -> Script { exchanging([("assume a", "ok"), ("try y", "proved")]) }
+
+test "a goal that repeats an assumption counts as proved, and isn't sent" with scenarios {
+  with_tool(() => {
+    Exec.register("checker", tries_only_y())
+    expect run_command("--by-assumption -j 1 checker", input: repeating_goals) == CommandResult {
+      stdout: repeating_lines,
+      stderr: "2 proved, 0 refuted, 0 unknown (1 load, 0 retractions, 1 checker started, 0 lost)\n",
+    }
+
+    expect Exec.stdin_of(0) == "1 hello\n2 assume a\n3 try y\n"
+  })
+}
+
+test "a rejected assumption doesn't prove its own copy" with scenarios {
+  with_tool(() => {
+    Exec.register("checker", exchanging([("assume a", "rejected")]))
+    run = run_command("--by-assumption checker", input: "assume a\n goal g: a")
+    expect run.stdout == "unknown g: blocked by the assumption on line 1: the checker rejected it\n"
+    expect run.exit_code == 1
+  })
+}
+
+test "a proof by assumption isn't kept, so a run without the option tries the goal" with scenarios {
+  with_tool(() => {
+    write_file("goals", repeating_goals)
+    Exec.register_once("checker", tries_only_y())
+    Exec.register("checker", exchanging([("assume a", "ok"), ("try a", "unknown")]))
+    expect run_command("--by-assumption {keeping_command}").stdout == repeating_lines
+    expect run_command(keeping_command).stdout == "unknown g: the checker gave up\nproved h\n"
+  })
+}
+
+test "a repeat's kept verdict saves its loads, changes no line and outlasts a prune"
+    with scenarios {
+  with_tool(() => {
+    verdict = each("proved", "refuted")
+    write_file("goals", repeating_goals)
+    Exec.register("checker", exchanging([
+      ("assume a", "ok"),
+      ("try a", "{verdict} somehow"),
+      ("try y", "proved"),
+    ]))
+
+    _ = run_command(keeping_command)
+    expect run_command("--by-assumption --prune {keeping_command}") == CommandResult {
+      stdout: repeating_lines,
+      stderr: "2 proved, 0 refuted, 0 unknown (0 loads, 0 retractions, 0 checkers started, 0 lost, 2 reused)\n",
+    }
+
+    expect run_command(keeping_command).stdout == "{verdict} g: somehow\nproved h\n"
+    expect Exec.calls.size == 1
+  })
+}
