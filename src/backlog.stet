@@ -10,8 +10,11 @@ pub data Branch {
   own_repeats: SortedMap<GoalId, ()> = SortedMap.new(),  // those that won't be tried
   open_children: SortedSet<ContextId> = SortedSet.new(),
   goal_count: Size = 0,
+  try_count: Size = 0,  // the goals that aren't repeats, and so take time
   open_descendants: Size = 0,
 }
+
+pub fn Branch.own_try_count(self) -> Size { @own_goals.size - @own_repeats.size }
 
 pub fn Branch.first_own_goal(self, reserved: [Request] = []) -> GoalId? {
   @own_goals.iter().first_where(entry => not reserved.has(:attempt(entry.key)))?.key
@@ -77,7 +80,8 @@ pub fn Backlog.add(edit self, goal: GoalId, goals: Tree) {
 
   home = goals.goals[goal].context
   if @branches[home].own_goals.put(goal, ()) is not none { return }
-  if goals.repeats.has(goal) { _ = @branches[home].own_repeats.put(goal, ()) }
+  is_repeat = goals.repeats.has(goal)
+  if is_repeat { _ = @branches[home].own_repeats.put(goal, ()) }
   path = goals.needs(goal)
   var opened = 0
   for depth, context in reverse path {
@@ -86,6 +90,7 @@ pub fn Backlog.add(edit self, goal: GoalId, goals: Tree) {
     prove (context == root) == (depth == 0)
     @branches[context].open_descendants += opened
     @branches[context].goal_count += 1
+    if not is_repeat { @branches[context].try_count += 1 }
     if @branches[context].goal_count == 1 and depth > 0 {
       _ = @branches[path[depth - 1]].open_children.add(context)
       opened += 1
@@ -105,7 +110,7 @@ pub fn Backlog.remove(edit self, goal: GoalId, goals: Tree) {
 
   home = goals.goals[goal].context
   if @branches[home].own_goals.remove(goal) is none { return }
-  _ = @branches[home].own_repeats.remove(goal)
+  is_repeat = @branches[home].own_repeats.remove(goal) is not none
   path = goals.needs(goal)
   var closed = 0
   for depth, context in reverse path {
@@ -113,6 +118,7 @@ pub fn Backlog.remove(edit self, goal: GoalId, goals: Tree) {
 
     @branches[context].open_descendants -= closed
     @branches[context].goal_count -= 1
+    if not is_repeat { @branches[context].try_count -= 1 }
     if @branches[context].goal_count == 0 and depth > 0 {
       _ = @branches[path[depth - 1]].open_children.remove(context)
       closed += 1

@@ -5,14 +5,14 @@ const sample = """
   assume a
     assume b
       goal g0: x
-      goal g1: x
+      goal g1: a
     assume c
       assume d
         goal g2: x
     goal g3: x
     assume unused
   assume e
-    goal g4: x
+    goal g4: e
   """
 
 test "a context's own goals come before deeper ones" {
@@ -29,7 +29,8 @@ test "a context's own goals come before deeper ones" {
 type GoalNumber = Int where 0 <= it <= 4
 
 test "the index agrees with a search of the whole tree" (changes: List<(GoalNumber, Bool)>) {
-  goals = outline.parse(sample)
+  var goals = outline.parse(sample)
+  goals.mark_repeats()
   var backlog = Backlog.new(goals), is_waiting = [true; 5]
   for (number, waits) in changes {
     if waits { backlog.add(GoalId(number), goals) } else { backlog.remove(GoalId(number), goals) }
@@ -43,6 +44,11 @@ test "the index agrees with a search of the whole tree" (changes: List<(GoalNumb
     expect backlog.at(id).goal_count == context.beneath.count(goal => is_waiting[Int(goal)])
     expect backlog.at(id).open_descendants == below.size
     expect backlog.at(id).open_children.keys() == children.filter_map(child => child.path.last())
+
+    repeats = context.beneath.filter(goal => is_waiting[Int(goal)] and Int(goal) is 1 | 4)
+    expect backlog.at(id).try_count == backlog.at(id).goal_count - repeats.size
+    expect backlog.at(id).own_repeats.keys()
+      == repeats.filter(goal => goals.goals[goal].context == id)
   }
 }
 

@@ -553,3 +553,18 @@ test "whatever the checkers do, a repeat is never tried, and is proved just if i
     expect (run.outcomes[number] is :by_assumption(_)) == (is_repeat and was_loaded)
   }
 }
+
+test "repeats take no time, so they draw no helpers, wherever they are" {
+  (above, below) = each((300, 0), (0, 300))
+  var text = "assume a 1000 ok\n"
+  for number in 0..above { text.add(" goal copy{number}: a 1000 ok\n") }
+  for branch in ["b", "c"] {
+    text.add(" assume {branch} 10 ok\n  goal {branch}: x 100 proved\n")
+    for number in 0..below { text.add("  goal copy{branch}{number}: a 1000 ok\n") }
+  }
+
+  run = bench.run(text, four_jobs, by_assumption: true)
+  without = bench.run(text.replace("goal copy", "#"), four_jobs)
+  expect run.effort == without.effort and run.took == without.took
+  expect run.effort.starts < four_jobs.jobs
+}

@@ -207,7 +207,7 @@ fn Situation.openings(self, crowds: Map<ContextId, Crowd>) -> List<Opening> {
   for context, crowd in crowds {
     branch = @backlog.at(context)
     if branch.first_own_goal(@reserved) is some(goal) {
-      is_contested = branch.own_goals.size <= crowd.arriving
+      is_contested = branch.own_try_count() <= crowd.arriving
       openings.push(Opening { context, goal, wait: @goal_wait(context, crowd), is_contested })
     }
 
@@ -232,11 +232,13 @@ fn Situation.openings(self, crowds: Map<ContextId, Crowd>) -> List<Opening> {
 // How long the last of a context's own goals waits to begin, if its crowd gets no help. Residents
 // try those goals before going deeper. With no resident, they wait for all the deeper work.
 fn Situation.goal_wait(self, context: ContextId, crowd: Crowd) -> Duration {
+  tries = @backlog.at(context).own_try_count()
+  if tries == 0 { return crowd.first_free }  // Whoever passes through proves the repeats.
   if crowd.residents == 0 {
     return crowd.first_free + @work_left(context, crowd) / crowd.size
   }
 
-  queued = max(@backlog.at(context).own_goals.size - crowd.residents, 0)
+  queued = max(tries - crowd.residents, 0)
   crowd.first_free + @timings.next_goals(context, queued) / crowd.residents
 }
 
@@ -246,7 +248,7 @@ fn Situation.branch_wait(self, parent: ContextId, crowd: Crowd, child: ContextId
   inside = @backlog.at(child)
   branch = @backlog.at(parent)
   loads_outside = branch.open_descendants - crowd.open_descendants - (inside.open_descendants + 1)
-  work_outside = @work(parent, branch.goal_count - inside.goal_count, loads_outside)
+  work_outside = @work(parent, branch.try_count - inside.try_count, loads_outside)
   crowd.first_free + work_outside / crowd.size
 }
 
@@ -258,14 +260,14 @@ fn Situation.partnership(self, context: ContextId, crowd: Crowd, busy_count: Siz
   partners = max(crowd.size, (busy_count * branch.goal_count + all_goals / 2) / all_goals)
   Partnership {
     partners,
-    wait: crowd.first_free + @timings.next_goals(context, branch.goal_count - 1) / partners,
+    wait: crowd.first_free + @timings.next_goals(context, max(branch.try_count - 1, 0)) / partners,
     reloading: @timings.typical_load(context) * (branch.open_descendants - crowd.open_descendants),
   }
 }
 
 fn Situation.work_left(self, context: ContextId, crowd: Crowd) -> Duration {
   branch = @backlog.at(context)
-  @work(context, branch.goal_count, branch.open_descendants - crowd.open_descendants)
+  @work(context, branch.try_count, branch.open_descendants - crowd.open_descendants)
 }
 
 fn Situation.work(self, beneath: ContextId, goal_count: Int, load_count: Int) -> Duration {
