@@ -131,6 +131,20 @@ def test_keeping_changes_no_line_however_the_goals_are_edited():
     assert total_reused > 100
 
 
+def test_keeping_changes_no_line_as_by_assumption_comes_and_goes():
+    draw, statements = random.Random(1), ["proved", "refuted", "unknown"]
+    for _ in range(40):
+        with open("goals", "w") as file:
+            for number in range(draw.randrange(40)):
+                assumptions = draw.choices([*statements, "bad"], k=draw.randrange(4))
+                for depth, assumption in enumerate(assumptions):
+                    print(" " * depth + "assume", assumption, file=file)
+                print(" " * len(assumptions) + f"goal g{number}:", draw.choice(statements), file=file)
+        options = draw.choice([[], ["--by-assumption"]])
+        plain, kept = run(command(*options)), run(command(*options, *KEEP))
+        assert (kept.returncode, kept.stdout) == (plain.returncode, plain.stdout)
+
+
 def test_runs_that_overlap_and_are_killed_lose_nothing_that_was_kept():
     draw, kept_so_far = random.Random(1), 0
     lines = write_numbered_goals(20_000)
