@@ -22,13 +22,20 @@ pub fn Branch.first_own_goal(self, reserved: [Request] = []) -> GoalId? {
 
 pub type Backlog { branches: SideTable<ContextId, Branch> }
   claim @branches.items.size > 0
-  claim every branch in @branches.items { branch.own_goals.is_valid() }
+  claim every branch in @branches.items {
+    branch.own_goals.is_valid() and branch.own_repeats.is_valid()
+  }
 
 // Whether this is an index of `goals`, with each goal listed only at its own context.
 pub spec fn Backlog.fits(self, goals: Tree) -> Bool {
   @branches.items.size == goals.contexts.size and every context: ContextId, goal: GoalId {
+    is_listed_as_repeat = @branches.items.get(Int(context)) is some(at) and at.own_repeats.has(goal)
     if @lists(context, goal) {
-      Int(goal) < goals.goals.size and goals.goals[goal].context == context
+      Int(goal) < goals.goals.size
+        and goals.goals[goal].context == context
+        and is_listed_as_repeat == goals.repeats.has(goal)
+    } else {
+      not is_listed_as_repeat
     }
   }
 }

@@ -105,6 +105,26 @@ pub type Dispatcher {
     if @state(goal) is some(:settled(:blocked(context, _))) { @goals.needs(goal).has(context) }
   }
 
+  // A repeat is never tried, and no other goal is proved by assumption.
+  claim every goal: GoalId, _ in @goals.goals {
+    match @state(goal) {
+      some(:settled(:by_assumption(source))) => @goals.repeats.get(goal) == source
+      some(:waiting | :settled(:blocked(_, _) | :interrupted)) => true
+      else => not @goals.repeats.has(goal)
+    }
+  }
+
+  // No repeat is left waiting once a checker holds its assumptions.
+  claim every slot in @slots {
+    if slot is :running(checker) {
+      every id: GoalId, goal in @goals.goals {
+        if @goals.repeats.has(id) and checker.session.held.has(goal.context) {
+          @state(id) is some(:settled(_))
+        }
+      }
+    }
+  }
+
   // A goal that has used up all but its last try waits with that try reserved.
   claim every goal: GoalId {
     if @state(goal) is some(:waiting) and @goal_faults.get(goal) is some(faults) {
@@ -126,7 +146,7 @@ pub type Dispatcher {
   // Once a run has begun, nothing but a line from a checker makes a proof or a refutation.
   claim every method except [hear] {
     every goal: GoalId {
-      if @state(goal) is some(:settled(:proved(_) | :refuted(_))) {
+      if @state(goal) is some(:settled(:proved(_) | :by_assumption(_) | :refuted(_))) {
         @state(goal) == (old self).state(goal)
       }
     }
@@ -208,7 +228,8 @@ spec fn Dispatcher.follows_reply(
     (some(:attempt(goal)), :unknown) => @settles_only(before, goal, :gave_up(reply.note))
     (some(:load(context)), :rejected) if context != root =>
       @blocks_only(before, context, :rejected(excerpt(reply.note)))
-    (some(:load(_) | :retract), :ok) => @ledger == before.ledger
+    (some(:load(context)), :ok) => proves_only_repeats(@ledger, before.ledger, context, @goals)
+    (some(:retract), :ok) => @ledger == before.ledger
     else => @follows_loss(before, :running(asked), fault)
   }
 }
@@ -251,6 +272,21 @@ spec fn Dispatcher.only_begins_goals(self, before: Dispatcher) -> Bool {
 spec fn Dispatcher.settles_only(self, before: Dispatcher, tried: GoalId, outcome: Outcome) -> Bool {
   @state(tried) == :settled(outcome)
     and every goal: GoalId { goal == tried or @state(goal) == before.state(goal) }
+}
+
+spec fn proves_only_repeats(
+  after: Ledger,
+  before: Ledger,
+  accepted: ContextId,
+  goals: Tree,
+) -> Bool {
+  after.arrivals == before.arrivals and every id: GoalId, goal in goals.goals {
+    match (before.states.get(Int(id)), goals.repeats.get(id)) {
+      (some(:waiting), some(source)) if goal.context == accepted =>
+        after.states.get(Int(id)) == :settled(:by_assumption(source))
+      else => after.states.get(Int(id)) == before.states.get(Int(id))
+    }
+  }
 }
 
 spec fn Dispatcher.blocks_only(
@@ -382,7 +418,7 @@ pub fn Dispatcher.hear(edit self, slot: SlotId, line: Str, now: Duration) {
       checker.just_loaded = Loaded { context, earlier_faults }
       @loaded_at[context] = now
       _ = @last_tries.swap_remove(request)
-      @prove_repeats(context)
+      prove_repeats(context, edit @ledger, edit @backlog, @goals)
     }
     :rejected(context) => @block(context, :rejected(excerpt(reply.note)))
     :retracted => {}
@@ -533,10 +569,26 @@ fn Dispatcher.note_load(edit self, slot: SlotId, context: ContextId) {
 
 // A goal that repeats an assumption waits until a checker has accepted all of its assumptions,
 // since a rejection of any would block it. It's settled before that checker could be sent it.
-fn Dispatcher.prove_repeats(edit self, accepted: ContextId) {
-  for goal in @backlog.at(accepted).own_repeats.keys() {
-    @ledger.prove_by_assumption(goal, @goals.repeats[goal])
-    @backlog.remove(goal, @goals)
+fn prove_repeats(accepted: ContextId, edit outcomes: Ledger, edit waiting: Backlog, goals: Tree) {
+  proved require outcomes.states.size == goals.goals.size
+  proved require indexes_waiting(waiting, outcomes.states, goals)
+  claim indexes_waiting(waiting, outcomes.states, goals)
+  claim proves_only_repeats(outcomes, old outcomes, accepted, goals)
+
+  repeats = waiting.at(accepted).own_repeats.keys()
+  for done, goal in repeats {
+    invariant outcomes.states.size == goals.goals.size
+    invariant indexes_waiting(waiting, outcomes.states, goals)
+    invariant every other: GoalId, _ in goals.goals {
+      if repeats[..done].has(other) and goals.repeats.get(other) is some(source) {
+        outcomes.state(other) == :settled(:by_assumption(source))
+      } else {
+        outcomes.state(other) == (old outcomes).state(other)
+      }
+    }
+
+    outcomes.prove_by_assumption(goal, goals.repeats[goal])
+    waiting.remove(goal, goals)
   }
 }
 

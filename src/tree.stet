@@ -176,7 +176,13 @@ pub fn Tree.mark_repeats(edit self) {
   }
 }
 
-// The last step of `path` that assumes `statement`.
 fn innermost(statement: Str, path: [ContextId], contexts: [Context]) -> ContextId? {
+  // If any step assumes the statement, the result is that step or a deeper one.
+  claim every depth, step in path {
+    if contexts.get(Int(step))?.assumption is some(assumed) and assumed.statement == statement {
+      result is some(found) and path[depth..].has(found)
+    }
+  }
+
   path.last_where(step => contexts[Int(step)].assumption?.statement == statement)
 }
