@@ -455,6 +455,7 @@ pub fn Dispatcher.enforce_limits(edit self, now: Duration) {
   claim every slot in @slots { slot.is_in_time(@policy, now) }
 
   for index in 0..@slots.size {
+    // The slots so far are in time, and the rest are untouched.
     invariant every done in 0..index { @slots[done].is_in_time(@policy, now) }
     invariant every later in index..@slots.size { @slots[later] == (old @slots)[later] }
     invariant every goal: GoalId { @follows_timeouts(old self, goal, now) }
