@@ -33,18 +33,30 @@ Verdicts come in the file's order, and the summary goes to standard error. After
 | `--load-timeout TIME` | 10m | The time limit to start, to assume or to retract |
 | `--retries N` | 1 | How often to repeat a request that a checker died on |
 | `--reload-weight N` | 1 | The seconds of waiting that a second of reloading must save. 0 aims to finish soonest, and more saves work |
+| `--by-assumption` | | Proves a goal that repeats one of its assumptions, without trying it |
 | `--keep FILE` | | Keeps verdicts between runs |
 | `--checker-version TEXT` | empty | With `--keep`, tells apart checkers that have the same command |
 | `--prune` | | With `--keep`, ends by dropping the verdicts of all but these goals |
 
 It exits with 0 if every goal is proved, 1 if any isn't, 2 for bad input, a `--keep` file that can't be used or a checker that won't start, and 3 if output was lost or verdicts weren't kept.
 
+## Goals that repeat an assumption
+**`--by-assumption` is only for checkers in whose logic a statement follows from itself.** With it, a goal whose statement is the same text as one of its own assumptions counts as proved, and no checker is asked to try it:
+
+    proved still-sorted: by the assumption on line 3
+
+The space around a statement doesn't count, and everything else does. If several assumptions match, the innermost is named, by the line where it first appears.
+
+A checker still has to accept all of the goal's assumptions, so they're still loaded. If one is rejected or won't load, the goal is blocked like any other.
+
+`--keep` never keeps such a proof. If it already has a checker's verdict for the goal, nothing is loaded and the goal counts as reused, but its line is still the one above.
+
 ## Keeping verdicts
 With `--keep FILE`, a run pays only for what's new or unfinished. Each proof or refutation is written to FILE as it arrives, with its note, under its *question*: the checker's program and arguments as written, the version text, the goal's assumptions in order, and its statement. Names, line numbers, indents, comments and other options don't count. An unknown is never kept.
 
 **A checker that changes behind the same command needs a new `--checker-version`.** That includes an edit to its script, an upgrade of its solver, or a change to a file or a variable that it reads. Otherwise the old checker's verdicts are reused.
 
-A goal whose question was in FILE when the run began gets that verdict, whatever else happens in the run, and nothing is sent or loaded for it. It counts in the totals and the exit code, and the summary ends like `0 lost, 3 reused)`. Goals that share a new question are each tried. The first refutation to arrive is kept, or else the first proof.
+A goal whose question was in FILE when the run began gets that verdict (or its proof by assumption), whatever else happens in the run, and nothing is sent or loaded for it. It counts in the totals and the exit code, and the summary ends like `0 lost, 3 reused)`. Goals that share a new question are each tried. The first refutation to arrive is kept, or else the first proof.
 
 After a signal or a kill, just run again. A goal whose entry is cut off or damaged is tried again. A power cut can cost that run's verdicts, and one just as FILE is begun can leave a few stray bytes for you to remove. A missing or empty FILE starts afresh. One that holds something else, can't be read or written, or is in use by another run is refused and left as it was. If writing fails later, every goal is still reported.
 
@@ -77,14 +89,15 @@ Before any goal has been timed, helpers set out on a guess of 100 ms for each. T
 The checker is trusted to do what it says. The proofs are about the program's record of a run, and about calls that return. Carrying bytes, exits and times between that record and the right processes is only tested, and so is the wording of requests and report lines. These are proved:
 - Assuming a statement gives the list that it was assumed under, with just that statement added. It changes no other list, and shares one that's already there. Reading the file's indents is only tested.
 - A goal is sent only when the stack on record is exactly the goal's list of assumptions, and that record changes only by what the checker has acknowledged. A step toward a goal never retracts from a beginning that the goal shares, and loads only the goal's next assumption.
-- Unless its verdict is reused, a goal is recorded as proved or refuted just when the checker that's trying it answers with that word and that request's number. Nothing else makes such an outcome, and an outcome never changes. Every other outcome has the verdict unknown. Splitting output into lines, and recognizing every well-formed reply, are only tested.
+- Unless its verdict is reused or it's proved by assumption, a goal is recorded as proved or refuted just when the checker that's trying it answers with that word and that request's number. Nothing else makes such an outcome, and an outcome never changes. Every other outcome has the verdict unknown. Splitting output into lines, and recognizing every well-formed reply, are only tested.
+- A goal is proved by assumption only by one of its own assumptions, with exactly its text. Once repeats have been looked for, each is found, with its innermost match, and none is ever tried. It's proved just when a checker acknowledges its last assumption while it's waiting, or from the start if it has a kept verdict. That only `--by-assumption` looks for them is only tested, and so is the line's number.
 - A rejection blocks exactly the goals that are waiting beneath the assumption which that checker was loading. No goal is ever blocked by an assumption that isn't its own.
 - A crash, a timeout or a stray line affects only the goal that its checker was trying, or those waiting beneath the start or assumption that it was loading or had just loaded. A goal that times out isn't retried, and a check of the time limits leaves no request overdue. That those checks come on time, and that retries add up over a run, are only tested.
 - With retries allowed, a goal that waits for its last try has that try reserved, and the crash of a checker that has given a verdict never blocks goals. That a reserved try goes to a fresh checker is only tested.
 - The index of waiting goals has exactly the goals that are waiting, and a running goal is with exactly one checker. A run counts as finished just when every goal has an outcome, and an interruption gives one to the rest. The index's counts for each branch, which guide routing, are only tested.
 - What's kept of an unfinished line never exceeds its limit.
 - A goal's question is built from the checker, each of the goal's own assumptions in order, and its statement. It's a SHA-256 digest, which is trusted not to collide. That a change to any of those changes the digest is only tested.
-- A goal reuses just what was read under its own question, and that outcome never changes. Each entry that a run adds is a goal's own proof or refutation, under that goal's question. Only a refutation replaces a kept verdict, and only a proof is replaced. Passing these between the file and the record is only tested, and so is that each verdict is written, in the order of arrival.
+- A goal reuses just what was read under its own question, unless a proof by assumption takes its place, and that outcome never changes. Each entry that a run adds is a goal's own proof or refutation, under that goal's question. Only a refutation replaces a kept verdict, and only a proof is replaced. Passing these between the file and the record is only tested, and so is that each verdict is written, in the order of arrival.
 - Entries are pruned only on request, by a run that would otherwise exit with 0 or 1. That an interruption stops this, and which entries are left, are only tested.
 
 That routing chooses a goal which is still waiting is checked at run time. It's only tested that every run ends and prints each goal once, that routing is economical, and that no process is left behind:
@@ -94,6 +107,7 @@ That routing chooses a goal which is still waiting is checked at run time. It's 
 - Goals and assumptions that keep losing their checkers have to be shared among the jobs.
 - One healthy checker loads each shared assumption once. With up to 16, generated trees with uniform times have to finish within a limit that grows with `--reload-weight`. Reloading is held to the weight on chains and under one shared beginning. On other trees it's only tested to stop when the weight is high enough.
 - A generated run of slow goals has to get help in a time that doesn't grow with the quick ones before it, and three slow goals after many quick ones may cause no more reloading than their own time.
-- Checkers have to do just what they would if the reused goals weren't in the file, and randomly changed goals have to print the same lines with `--keep` as without.
+- Checkers have to do just what they would if the reused goals weren't in the file, and randomly changed goals have to print the same lines with `--keep` as without, even as `--by-assumption` comes and goes.
+- Hundreds of goals that repeat an assumption may draw no more checkers than the goals beside them do.
 - A file of verdicts is cut off at each byte, and has each bit of its entries flipped. Runs that keep or prune meet simulated kills, power cuts, failing disks and each other.
 - Real processes get 20,000 goals, a chain of 2,000 assumptions, a 300 MB line, signals and suspensions. Reusing 100,000 goals, each under one assumption, has to take less than three seconds.
