@@ -86,25 +86,37 @@ The next n goals beneath an assumption are expected to take as long as the lates
 Before any goal has been timed, helpers set out on a guess of 100 ms for each. That can cost every job a slow load for little gain. A higher `--reload-weight` or fewer `--jobs` limits it.
 
 ## What's proved, and what's tested
-The checker is trusted to do what it says. The proofs are about the program's record of a run, and about calls that return. Carrying bytes, exits and times between that record and the right processes is only tested, and so is the wording of requests and report lines. These are proved:
-- Assuming a statement gives the list that it was assumed under, with just that statement added. It changes no other list, and shares one that's already there. Reading the file's indents is only tested.
-- A goal is sent only when the stack on record is exactly the goal's list of assumptions, and that record changes only by what the checker has acknowledged. A step toward a goal never retracts from a beginning that the goal shares, and loads only the goal's next assumption.
-- Unless its verdict is reused or it's proved by assumption, a goal is recorded as proved or refuted just when the checker that's trying it answers with that word and that request's number. Nothing else makes such an outcome, and an outcome never changes. Every other outcome has the verdict unknown. Splitting output into lines, and recognizing every well-formed reply, are only tested.
-- A goal is proved by assumption only by one of its own assumptions, with exactly its text. Once repeats have been looked for, each is found, with its innermost match, and none is ever tried. It's proved just when a checker acknowledges its last assumption while it's waiting, or from the start if it has a kept verdict. That only `--by-assumption` looks for them is only tested, and so is the line's number.
-- A rejection blocks exactly the goals that are waiting beneath the assumption which that checker was loading. No goal is ever blocked by an assumption that isn't its own.
-- A crash, a timeout or a stray line affects only the goal that its checker was trying, or those waiting beneath the start or assumption that it was loading or had just loaded. A goal that times out isn't retried, and a check of the time limits leaves no request overdue. That those checks come on time, and that retries add up over a run, are only tested.
-- With retries allowed, a goal that waits for its last try has that try reserved, and the crash of a checker that has given a verdict never blocks goals. That a reserved try goes to a fresh checker is only tested.
-- The index of waiting goals has exactly the goals that are waiting, and a running goal is with exactly one checker. A run counts as finished just when every goal has an outcome, and an interruption gives one to the rest. The index's counts for each branch, which guide routing, are only tested.
-- What's kept of an unfinished line never exceeds its limit.
-- A goal's question is built from the checker, each of the goal's own assumptions in order, and its statement. It's a SHA-256 digest, which is trusted not to collide. That a change to any of those changes the digest is only tested.
-- A goal reuses just what was read under its own question, unless a proof by assumption takes its place, and that outcome never changes. Each entry that a run adds is a goal's own proof or refutation, under that goal's question. Only a refutation replaces a kept verdict, and only a proof is replaced. Passing these between the file and the record is only tested, and so is that each verdict is written, in the order of arrival.
+The checker is trusted to do what it says. The proofs are about the program's own record of a run, and don't rule out a panic or a hang. What goes into that record or comes out of it is only tested:
+- Reading the options and the file of goals, including which assumptions a line's indent puts it beneath.
+- Wording each request, sending it to the right checker, recognizing every valid reply, and noticing exits and timeouts on time.
+- Wording the report, with its notes and line numbers.
+- Reading and writing `--keep`'s file, including that every verdict gets there and that a damaged entry is never used.
+
+These are proved of a run:
+- Adding an assumption to a list adds just that statement, and changes no other list. Blocks that begin with the same assumptions share them.
+- A goal is sent only to a checker that holds exactly its assumptions, in order, going by the loads and retractions that the checker has acknowledged. On its way to a goal, a checker never retracts from the beginning that they share, and loads only the goal's next assumption.
+- Unless it's reused or proved by assumption, a goal is proved or refuted only if the checker that was sent it answers with that word and that request's number. Any other outcome is unknown, and an outcome never changes.
+- A rejection blocks exactly the goals that are waiting beneath the rejected assumption. No goal is ever blocked by an assumption that isn't its own.
+- A crash, a timeout or a stray line can cost only the goal that its checker had been sent, or the goals waiting beneath what it was loading or had just loaded. For a failed start, that's every waiting goal. A goal that times out isn't retried.
+- With retries allowed, the crash of a checker that has given a verdict can cost at most the one goal that it had been sent. That it doesn't cost that goal either, because the last try goes to a fresh checker, is only tested. So is the number of tries that a goal gets over a whole run.
+- No goal is with two checkers at once. A run counts as finished just when every goal has an outcome, and an interruption makes the rest unknown.
+- What's held of a checker's unfinished line never exceeds a fixed limit.
+
+These are proved of `--by-assumption`. That the option turns it on, and nothing else does, is only tested.
+- A goal is proved by assumption only by one of its own assumptions, with exactly its text, and by the innermost if several match.
+- Every goal that repeats an assumption is found, and none is ever tried. It's proved once a checker has accepted all of its assumptions, unless it was blocked or interrupted first. If it has a kept verdict, even a refutation, it's proved from the start.
+
+These are proved of `--keep`:
+- A goal's question is built from the checker, each of the goal's own assumptions in order, and its statement. That a different command, version, assumption or statement makes a different question is only tested, and trusts SHA-256 not to collide.
+- A goal reuses only a verdict that was read under its own question. A run adds only a checker's proof or refutation of a goal, under that goal's question.
+- Only a refutation replaces a kept verdict, and only a proof is replaced.
 - Entries are pruned only on request, by a run that would otherwise exit with 0 or 1. That an interruption stops this, and which entries are left, are only tested.
 
-That routing chooses a goal which is still waiting is checked at run time. It's only tested that every run ends and prints each goal once, that routing is economical, and that no process is left behind:
+Before each try, the program checks that the goal is still waiting. It's only tested that every run ends and prints each goal once, that routing is economical, and that no process is left behind. The tests include these:
 - With generated checkers that crash, hang and babble, every outcome, including unknown, has to follow from what they did with that goal or its own assumptions.
-- With checkers that exit after a few verdicts, every generated goal has to be proved, even if there's room for only one checker.
+- With checkers that exit after a few verdicts, every generated goal has to be proved, even if there's room for only one checker. A checker that takes longer than `--timeout` to exit can still cost a goal (REVIEWS.md, bug 2).
 - If licenses or memory leave room for fewer checkers than `--jobs`, generated goals have to get the outcomes that they would with one.
-- Goals and assumptions that keep losing their checkers have to be shared among the jobs.
+- Goals and assumptions that keep losing their checkers have to be shared among the jobs. Checkers that are lost just after a verdict can still leave jobs idle (REVIEWS.md, bug 1).
 - One healthy checker loads each shared assumption once. With up to 16, generated trees with uniform times have to finish within a limit that grows with `--reload-weight`. Reloading is held to the weight on chains and under one shared beginning. On other trees it's only tested to stop when the weight is high enough.
 - A generated run of slow goals has to get help in a time that doesn't grow with the quick ones before it, and three slow goals after many quick ones may cause no more reloading than their own time.
 - Checkers have to do just what they would if the reused goals weren't in the file, and randomly changed goals have to print the same lines with `--keep` as without, even as `--by-assumption` comes and goes.
