@@ -79,3 +79,107 @@ Each of these was seen, and is deliberate or arguably allowed, but could hurt a 
 7. **Should a verdict stand if its checker contradicts it at once?** `2 proved` and `2 refuted` in one write, and then a crash, give a proof and exit code 0. The only sign is `1 lost`.
 8. **Should the report outlast a signal if its reader is slow?** With 100,000 goals and a reader that waited 7 s after SIGTERM, the output stopped in mid-line after 26,492 goals, with a dump of tasks on standard error.
 9. **Are the bad guesses that README.md lists acceptable?** One goal of 1.5 s, ahead of 3,000 instant ones, made all eight jobs load their assumption.
+
+## 2027-01-08, second review, at 9c3f193
+Six more bugs, in the same code. The numbers go on from those above. None gives a false proof or refutation, or tries a goal under the wrong assumptions.
+
+### What was tried
+All of it was on the built program, with real processes.
+- 9,000 runs of random trees, in threes that shared a file of verdicts. In the first two, checkers hung, answered late, twice or a byte at a time, closed a pipe or crashed, while the run was suspended, signaled or killed. Each proof's note gave the checker's real stack. No verdict was wrong, every run ended, and the third always proved all that it should.
+- About 40 timed routing cases, many with the other jobs busy at first, so that they couldn't all set out on the first guess. Also side branches along a chain, loads that hang, and licenses that are taken at a start, a load or a try.
+- What a checker inherits, an ignored SIGCHLD, closed or full standard streams, an unread terminal or socket, and arguments that look like options. Killing the program by its name or its group left no process behind.
+- 2.2 GB of goals (6 s), a statement of 200 MB (1 s), a chain of 10,000 (6 s), a byte-order mark, and a checker that floods its output with comments.
+- A file of verdicts that's emptied during a run, or replaced by another run's before a prune.
+
+### Bug 4: a checker that logs through `tee` and exits after its verdict loses about a tenth of the goals
+This is logged.sh:
+
+    exec > >(tee -a replies.log)
+    read -r n request; echo "$n ok"
+    read -r n request; echo "$n proved"
+
+Run:
+
+    seq -f 'goal g%g: x' 1000 > many.goals
+    warmstack -j 8 -g many.goals bash logged.sh
+
+**Right:** 1,000 proofs and exit code 0. By README.md and rule 8, a checker may exit once it has given a verdict, and that costs no goal. Read through a shell's pipe, this checker's `2 proved` arrived in 1,000 runs of 1,000.
+
+**Seen:** from 73 to 119 goals in each of six runs ended like `unknown g4: the checker exited with code 0`, and different ones each time. With `-j 1` it was 58, and with `--retries 5` still one. Without the script's first line, all are proved.
+
+### Bug 5: slow assumptions that follow many quick ones get no help, even with `--reload-weight 0`
+This is checker.sh, for bugs 5 to 7. A statement's second word is how many seconds it takes:
+
+    while read -r n request name seconds; do
+      [ "$seconds" ] && sleep "$seconds"
+      if [ "$request" = try ]; then echo "$n proved"; else echo "$n ok"; fi
+    done
+
+Run:
+
+    each() { for i in $(seq $2); do echo " assume $1$i $3"; echo "  goal $1$i: x"; done; }
+    others() { for i in $(seq 7); do echo "assume other$i $1"; echo " goal o$i: x 1"; done; }
+    { echo 'assume library 5'; each quick 3000; each slow 100 2; others 5; } > late.goals
+    warmstack -j 8 -g late.goals sh checker.sh
+
+**Right:** a minute at most. Seven checkers are idle after 6 s, and one 5 s reload would save nearly 100 s. SPEC.md has reloading weighed against idle time, and README.md says that a weight of 0 "aims to finish soonest". The bad guesses that it admits to are all about goals. With the slow assumptions first, the run takes 37 s, and with the 2 s moved from each of them to its goal, 57 s.
+
+**Seen:** 205 s, with a weight of 1 or 0. `library` is loaded once, and one checker does all the work beneath it.
+
+### Bug 6: slow side branches along a chain use two jobs of eight
+Each step of this proof has one case beside it, and the pace never changes:
+
+    { echo 'assume library 5'; s=' '; for i in $(seq 200); do
+      echo "${s}assume case$i 2"; echo "$s goal g$i: x"; echo "${s}assume step$i"; s="$s "
+    done; } > cases.goals
+    warmstack -j 8 -g cases.goals sh checker.sh
+
+**Right:** not much over a minute. The steps are instant, so a third checker would cost 5 s of reloading and save about 65 s, where the default weight asks it to save only 5 s. With `--reload-weight 0`, the run takes 57 s, for 30 s more of reloading in all.
+
+**Seen:** 205 s, and `2 checkers started`. With 100 cases it's 105 s, or 205 s and one checker with `--reload-weight 2`. The same 100 cases directly beneath `library` take 31 s with either weight.
+
+### Bug 7: a suspension during a load leaves seven jobs idle after the run resumes
+Run, with `others` from bug 5:
+
+    { echo 'assume library 2'; seq -f ' goal g%g: x 0.1' 600; others 2; } > paused.goals
+    warmstack -j 8 -g paused.goals sh checker.sh &
+    sleep 1; kill -STOP $!; sleep 60; kill -CONT $!; time wait $!
+
+**Right:** no more than 12 s after it resumes, which is what the whole run takes if it's left alone. `library` still takes 2 s to load, and there's a minute of goals beneath it.
+
+**Seen:** 61 s after it resumes. `library` is loaded once, and one checker tries all 600 goals.
+
+### Bug 8: under `stty tostop`, a checker that writes to standard error is killed
+Put `echo starting >&2` at the top of checker.sh, and run in a terminal's foreground:
+
+    stty tostop
+    echo 'goal a: x' | warmstack sh checker.sh
+
+**Right:** `starting`, `proved a` and exit code 0. README.md says that standard error is passed through, and the user put nothing in the background. The checker works by itself on that terminal, and so does the run with `2>&1 | cat`.
+
+**Seen:** `unknown a: no checker would start: the checker needed the terminal`, and exit code 2. The checker's message is lost, and the user is told to "use group: :inherit".
+
+### Bug 9: a run can write junk into a file of verdicts that was emptied, so that the next run refuses it
+It takes a checker that proves and then refutes one question, as this flip.sh does:
+
+    read -r line; echo 1 ok; read -r line; echo 2 proved; read -r line; sleep 1; echo 3 refuted
+
+Run:
+
+    printf 'goal a: x\ngoal b: x\n' > twice.goals
+    warmstack -j 1 -g twice.goals --keep kept sh flip.sh & sleep 0.5; : > kept; wait
+    warmstack -j 1 -g twice.goals --keep kept sh flip.sh
+
+**Right:** the first run says that verdicts weren't kept, which it does. The second then runs as usual, since the user left an empty file, and README.md says that one starts afresh.
+
+**Seen:** the first run leaves 21 zero bytes and a `#` in the file. The second is refused with `kept isn't a file of kept verdicts`.
+
+### For the owner to decide
+Each of these was seen, and is deliberate or arguably allowed, but could hurt a user.
+
+10. **Should checkers that time out be replaced once a start has been given up on?** NOTES.md leaves a failing start to the checkers that are running. With seven licenses and `-j 8`, six timeouts left one checker for the next 2,000 goals, while six licenses were free. That took 205 s, against 32 s with `-j 7`.
+11. **Should one helper's rejection block goals that another checker could try?** With room for one copy of an assumption, the other checkers answered `rejected out of memory`. All 200 goals were blocked with `-j 8`, and all proved with `-j 1`. README.md doesn't tell an adapter to exit in that case.
+12. **Should a last try go to a fresh checker if licenses are taken at the first `try`?** With one such license and `-j 8`, 193 of 200 goals were unknown within half a second, after 387 starts. With `-j 1`, all were proved. README.md's line on too few licenses could be read as covering this.
+13. **Should a timeout give a checker a moment to clean up?** One that holds a lock folder, and removes it on exit or SIGTERM, leaves it behind when it's killed. So one timeout made the 200 goals after it unknown, with `no checker would start`. Failed starts are retried with no pause.
+14. **Should a slow reader of standard error time goals out?** With `2>&1` into a pipe that's left unread, as by a pager, a checker that logs much is held up. All three of its instant goals were reported as timed out.
+15. **Should examples/truth_table.py keep Python's rules for names?** It proves `ϕ or not φ`, taking the two letters for one variable. It's offered as an adapter to copy.
