@@ -1,7 +1,11 @@
 #!/usr/bin/env python3
 """Runs the built program, $PROGRAM, against real checkers that exit in awkward ways."""
 import os
+import random
+import signal
 import subprocess
+import time
+from pathlib import Path
 
 
 def run(checker, count, *options):
@@ -26,6 +30,82 @@ def test_a_checker_that_logs_its_replies_loses_no_goal():
     slow_logger = 'exec > >(while IFS= read -r line; do sleep 0.05; echo "$line"; done)'
     assert run(slow_logger + ONE_GOAL, 3, "--jobs", "1") == proofs(3)
     assert run("exec > >(tee -a replies.log)" + ONE_GOAL, 1000, "--jobs", "8") == proofs(1000)
+
+
+def leftovers():
+    return [pid for pid in Path("pids").read_text().split() if Path("/proc", pid).exists()]
+
+
+def answering(lifespan):
+    return f"""
+    for _ in $(seq 0 {lifespan}); do
+      read -r n request statement || exit
+      if [ "$request" = try ]; then echo "$n proved $statement"; else echo "$n ok"; fi
+    done
+    """
+
+
+def delaying(seconds):
+    """A command that passes on its input, with each verdict that much later."""
+    wait = f"case $line in *proved*) sleep {seconds};; esac"
+    return f"""sh -c 'while read -r line; do {wait}; echo "$line"; done'"""
+
+
+# Ways to leave a process behind. The first holds the checker's input and output, the second just
+# its output, and the third neither.
+LINGERERS = [
+    f"{command} & echo $! >> pids\n"
+    for command in ["sleep 120 <&0", "setsid sleep 120", "sleep 120 > /dev/null"]
+]
+
+
+def test_a_reply_counts_whatever_passes_it_on_and_nothing_is_left():
+    draw = random.Random(1)
+    for _ in range(12):
+        relays = ["cat", "tee -a log", "setsid cat", delaying(0.01), "setsid " + delaying(0.1)]
+        checker = draw.choice(["", "", *LINGERERS])
+        for relay in draw.choices(relays, k=draw.randint(1, 3)):
+            checker += f"exec > >({relay}); echo $! >> pids\n"
+        checker += answering(draw.randint(1, 3))
+        count, jobs = draw.randint(1, 3), draw.choice(["1", "8"])
+        assert run(checker, count, "--jobs", jobs) == proofs(count), checker
+        assert not leftovers(), checker
+
+
+def test_a_reply_has_one_second_after_the_exit():
+    for seconds, lines in [(0.6, proofs(1)), (1.6, ["unknown g0: the checker exited with code 0"])]:
+        assert run(f"exec > >({delaying(seconds)})" + ONE_GOAL, 1, "--retries", "0") == lines
+
+
+def test_what_a_checker_leaves_behind_does_not_turn_its_exit_into_a_timeout():
+    limits = ["--jobs", "1", "--timeout", "700ms"]
+    for lingerer in LINGERERS:
+        assert run(lingerer + ONE_GOAL, 2, *limits) == proofs(2), lingerer
+        crashing = lingerer + "read -r line; echo 1 ok; read -r line; exit 7"
+        assert run(crashing, 1, *limits) == ["unknown g0: the checker exited with code 7"], lingerer
+        assert not leftovers(), lingerer
+
+
+def test_a_timeout_or_a_signal_kills_everything_at_once():
+    # The relay is outside the checker's group, and leaves a mark if it long outlives the checker.
+    relay = "exec > >(setsid sh -c 'cat; sleep 0.6; : > survived'); echo $! >> pids\n"
+    for ending, options, sent in [
+        ("sleep 120", ["--timeout", "300ms"], None),
+        ("sleep 120", [], signal.SIGTERM),
+        ("exit", ["--timeout", "100ms"], None),
+        ("exit", [], signal.SIGTERM),
+        ("exit", [], signal.SIGKILL),
+    ]:
+        checker = relay + f"read -r line; echo 1 ok; read -r line; echo asked >&2; {ending}"
+        Path("goals").write_text("goal g: x")
+        command = [os.environ["PROGRAM"], "--goals", "goals", *options, "bash", "-c", checker]
+        process = subprocess.Popen(command, stdout=subprocess.PIPE, stderr=subprocess.PIPE)
+        assert process.stderr.readline() == b"asked\n"
+        if sent:
+            time.sleep(0.05)
+            process.send_signal(sent)
+        assert b"proved" not in process.communicate(timeout=30)[0]
+        assert not Path("survived").exists(), (ending, options, sent)
 
 
 for name, test in list(globals().items()):
