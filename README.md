@@ -76,6 +76,8 @@ A note for the report may follow a verdict or a rejection. Blank lines and those
 
 A checker may exit once it has given a verdict, and with `--retries` of 1 or more that costs no goal. After a crash, the last try of a goal or an assumption goes to a fresh checker, which is one that has given no verdict. That may cost a reload, whatever `--reload-weight` is. The exception is where no fresh checker can get there, as when an assumption above has stopped loading.
 
+A whole reply that's passed on by something the checker started, such as `tee`, counts if it arrives **within one second of the checker's exit.** Whatever is left then is killed, so a checker that leaves a process running keeps its job for that second. A timeout or a signal kills everything at once, even during that second.
+
 ## How goals are routed
 A checker first takes the work that it can reach by retracting the fewest assumptions. It repeats another's loads only if that saves enough waiting, judged by the times measured so far, and otherwise it stays idle. On a long chain of assumptions, it weighs replaying the whole chain against the time that sharing its goals would save. A request that's overdue is expected to take longer still, so goals behind a stuck checker get help. A goal or an assumption that crashes or times out is timed too, along with the reloading that it causes. src/routing.stet has the policy.
 

@@ -449,6 +449,12 @@ pub fn Dispatcher.interrupt(edit self) {
   @slots = List.filled(@slots.size, Slot.vacant)
 }
 
+// The checkers that `enforce_limits` would give up on.
+pub fn Dispatcher.out_of_time(self, now: Duration) -> List<SlotId> {
+  slots = List.filled_by(@slots.size, index => SlotId(index))
+  slots.filter(slot => @deadline(slot) is some(deadline) and now >= deadline)
+}
+
 // Gives up on the checkers that were out of time at `now`. Replies up to then must have been heard.
 pub fn Dispatcher.enforce_limits(edit self, now: Duration) {
   claim every goal: GoalId { @follows_timeouts(old self, goal, now) }

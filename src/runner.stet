@@ -4,11 +4,15 @@ import children { Children }
 import exec
 import system
 import tasks
+import unix
 import ./dispatcher { Dispatcher, Order, SlotId }
 import ./lines { Splitter }
 
 // How long a checker has to exit by itself once it's no longer needed.
 const exit_grace = 1s
+
+// How long whatever a checker started may outlive its exit, since that may be passing on a reply.
+const relay_grace = 1s
 
 // How much is kept of each line that a checker prints.
 const max_line_bytes = 1 << 20
@@ -44,6 +48,7 @@ pub fn run(edit state: Dispatcher, checker: Command, on_progress: fn(Dispatcher)
     _ = processes.pass_on_events(edit state, woke_at)
     if state.patience(woke_at) == 0s {
       processes.catch_up(edit state, began)
+      processes.collect_exited(edit state, woke_at, began)
       state.enforce_limits(woke_at)
     }
   }
@@ -58,7 +63,13 @@ fn Processes.carry_out(edit self, order: Order, checker: Command) {
     :start(slot) => {
       // A checker is often a script around a solver. In a tree they die together, even if this
       // program is killed, and they don't get the terminal's Ctrl-C.
-      options = exec.Start { input: :pipe, output: :pipe, error: :inherit, group: :tree(0s) }
+      options = exec.Start {
+        input: :pipe,
+        output: :pipe,
+        error: :inherit,
+        group: :tree(relay_grace),
+      }
+
       if not @running.add(slot, exec.start(checker, options)) {
         panic("a slot isn't reused until its process is gone")
       }
@@ -87,7 +98,7 @@ fn Processes.pass_on_events(edit self, edit state: Dispatcher, now: Duration) ->
         state.hear(slot, line, now)
       }
       // A last line with no ending is left unread, since the crash may have cut it short.
-      :exited(slot, ending) => state.note_end(slot, describe(ending.status), now)
+      :exited(slot, ending) => state.note_end(slot, describe(ending), now)
       :error(_, _) | :writable(_) => {}
     }
   }
@@ -102,6 +113,28 @@ fn Processes.catch_up(edit self, edit state: Dispatcher, began: MonotonicTime) {
     @serve_pipes(shortest_wait)
     if not @pass_on_events(edit state, Clock.monotonic() - began) { return }
   }
+}
+
+// An exit isn't reported until all that the checker started is gone too. So that it isn't taken for
+// a timeout at `now`, this kills what's left and passes the exit on.
+fn Processes.collect_exited(
+  edit self,
+  edit state: Dispatcher,
+  now: Duration,
+  began: MonotonicTime,
+) {
+  exited = state.out_of_time(now).filter(slot => @has_exited(slot))
+  for slot in exited { @running.stop(slot) }
+  while exited.any(slot => @running.has(slot)) and not tasks.is_canceled() {
+    @serve_pipes(forever)
+    _ = @pass_on_events(edit state, Clock.monotonic() - began)
+  }
+}
+
+fn Processes.has_exited(self, slot: SlotId) -> Bool {
+  child = @running.child(slot) else return true
+  pid = Exec.pid(child)
+  pid == 0 or Machine.process(pid) is :failed(:missing)
 }
 
 fn Processes.dismiss(edit self, slot: SlotId) {
@@ -119,7 +152,14 @@ fn Processes.dismiss_all(edit self) {
   @running.stop_all()
 }
 
-fn describe(status: exec.ExitStatus) -> Text {
+fn describe(ending: exec.RunResult) -> Text {
+  // A stop's status hides how the checker itself ended.
+  status: exec.ExitStatus = match ending.stop_result {
+    some(:exited(code)) if ending.status is :canceled => :exited(code)
+    some(:killed(signal)) if ending.status is :canceled => :killed(signal)
+    else => ending.status
+  }
+
   match status {
     :exited(code) => "exited with code {code}"
     :killed(signal) => "was killed by signal {signal}"
