@@ -352,6 +352,17 @@ test "a prune drops the other questions or none, whatever fails meanwhile" with 
   })
 }
 
+test "a generator that fails costs no kept verdict" with scenarios {
+  with_tool(() => {
+    Exec.register("checker", answers_both())
+    _ = run_command(keeping_command)
+    input = each("", "# The generator stopped here.\nassume p\n")
+    run = run_command("--keep kept --prune checker", input: input)
+    expect run_command(keeping_command).stderr.ends_with("0 checkers started, 0 lost, 2 reused)\n")
+    expect run.exit_code == 2 and run.stdout == "" and run.stderr.contains("no goals")
+  })
+}
+
 type Mishap = interrupted | no_checker | lost_output
 
 test "a run that ends badly prunes nothing" with scenarios {
