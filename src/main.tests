@@ -363,6 +363,45 @@ test "a generator that fails costs no kept verdict" with scenarios {
   })
 }
 
+type Filler = blank | comment | commented_goal | assumption | nested_assumptions
+type KeptFile = missing | empty | whole | cut_off
+
+test "input with no goals is refused just with --prune, which then touches no file" (
+  lines: List<Filler>,
+  kept: KeptFile,
+  is_piped: Bool,
+) with scenarios {
+  with_tool(() => {
+    Exec.register("checker", answers_both())
+    _ = run_command(keeping_command)
+    whole = read_file("kept") else panic("the run made the file")
+    match kept {
+      :missing => remove_file("kept")
+      :empty => write_file("kept", "")
+      :whole => {}
+      :cut_off => write_file("kept", whole[..whole.size - 9])
+    }
+
+    input = lines
+      .map(line => match line {
+        :blank => " "
+        :comment => "# nothing"
+        :commented_goal => "# goal g: x"
+        :assumption => "assume a"
+        :nested_assumptions => "assume a\n assume b"
+      })
+      .join("\n")
+    write_file("goals", input)
+    command = if is_piped { "--keep kept checker" } else { "--keep kept -g goals checker" }
+
+    before = read_file("kept")
+    pruning = run_command("--prune {command}", input: input)
+    expect read_file("kept") == before
+    expect pruning.exit_code == 2 and pruning.stdout == "" and pruning.stderr.contains("no goals")
+    expect run_command(command, input: input).exit_code == 0 and Exec.calls.size == 1
+  })
+}
+
 type Mishap = interrupted | no_checker | lost_output
 
 test "a run that ends badly prunes nothing" with scenarios {
