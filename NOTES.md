@@ -37,7 +37,7 @@
 - A goal that's being tried is overdue once it has taken longer than the mean of all those timed beneath its assumptions.
 - Checkers are started only as they're needed. At the end, or to make room, they have one second to exit after their input closes. After a signal or a timeout they're killed at once.
 - The lines in a file of goals end with LF or CR LF. Any other line break inside a statement or a comment is refused.
-- A file with no goals prints no verdicts, and exits with 0.
+- Without `--prune`, a file with no goals prints no verdicts, and exits with 0.
 - A damaged entry in `--keep`'s file is passed over without a message, and stays until `--prune`. A file that's cut off inside its first line starts afresh, and one whose first line is damaged, even by a power cut, isn't recognizable.
 - A proof that a later refutation overrules is struck out of the file, so that losing the refutation can't bring it back.
 - A run waits a quarter of a second for a file that's in use, since a run that was just killed may still hold it. Anything but a regular file, or a link to one, is refused.

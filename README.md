@@ -62,6 +62,8 @@ After a signal or a kill, just run again. A goal whose entry is cut off or damag
 
 An entry takes about 100 bytes and its note, however many assumptions it has. Entries stay until a run with `--prune` exits with 0 or 1, uninterrupted. That drops all but its own goals' questions, including those of other checkers and versions.
 
+With `--prune`, input that has no goals is refused with exit code 2, and FILE is left untouched. But **input that's cut short is taken as whole.** If a generator dies partway, the verdicts of the goals that it didn't print are dropped, so write its output to a file and check that it succeeded first.
+
 ## What a checker does
 It reads requests on standard input, answers each with one flushed line that repeats the request's number, and exits when its input ends. examples/truth_table.py is a whole one.
 

@@ -126,6 +126,11 @@ fn main() -> u8 {
     return io.report(2, "warmstack: line {e.line}: {e.mistake.message}")
   }
 
+  // A generator that fails leaves no goals. This comes first, since opening the file may change it.
+  if options.prune and goals.goals.is_empty() {
+    return io.report(2, "warmstack: there are no goals, so --prune would drop every kept verdict")
+  }
+
   if options.by_assumption { goals.mark_repeats() }
 
   var keeping: Keeper? = none
