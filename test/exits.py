@@ -108,6 +108,11 @@ def test_a_timeout_or_a_signal_kills_everything_at_once():
         assert not Path("survived").exists(), (ending, options, sent)
 
 
+def test_a_checker_that_is_slow_to_exit_costs_no_goal():
+    checker = ONE_GOAL + "exec <&- >&-; sleep 2"
+    assert run(checker, 3, "--jobs", "1", "--retries", "5", "--timeout", "1s") == proofs(3)
+
+
 for name, test in list(globals().items()):
     if name.startswith("test_"):
         print(name, flush=True)
