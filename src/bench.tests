@@ -54,6 +54,10 @@ pub const one_job = Policy {
   reload_weight: 1,
 }
 
+// How a checker leaves once it has given its last verdict. It exits at its next request or at once,
+// prints a stray line, or closes its input and output and then outlasts any time limit.
+pub type Parting = when_asked | at_once | stray_line | hang_up
+
 // What a checker will print at `due`, and whether it then exits.
 type Output { due: Duration, lines: List<Text>, exits: Bool = false }
 
@@ -79,10 +83,11 @@ type Bench {
   retract: Text,
   shortage: Shortage?,
   lifespan: Size?,
+  parting: Parting,
 }
 
 // `hello` and `retract` are the statements that those two requests act out. A checker that has
-// given `lifespan` verdicts exits at its next request.
+// given `lifespan` verdicts leaves as `parting` says.
 pub fn run(
   text: Str,
   policy: Policy,
@@ -90,13 +95,14 @@ pub fn run(
   retract: Str = "retract 1 ok",
   shortage: Shortage? = none,
   lifespan: Size? = none,
+  parting: Parting = :when_asked,
   reused: Map<GoalId, Finding> = Map(),
   by_assumption: Bool = false,
 ) -> Record {
   var goals = outline.parse(text)
   if by_assumption { goals.mark_repeats() }
   var state = Dispatcher.new(goals, policy, reused)
-  var bench = Bench { hello, retract, shortage, lifespan }
+  var bench = Bench { hello, retract, shortage, lifespan, parting }
   loop {
     for order in state.plan(bench.now) {
       match order {
@@ -163,7 +169,11 @@ fn Bench.receive(edit self, slot: SlotId, line: Str) {
 
   checker.number = number
   success = if command == "try" { "{number} proved" } else { "{number} ok" }
+  is_parting = checker.verdicts == @lifespan and act is :proved
   checker.output = match act {
+    _ if is_spent and @parting is :hang_up => Output { due: 24h, lines: [] }
+    _ if is_parting and @parting is :at_once => Output { due, lines: [success], exits: true }
+    _ if is_parting and @parting is :stray_line => Output { due, lines: [success, "by the way"] }
     :crash => Output { due, lines: [], exits: true }
     :hang => Output { due: 24h, lines: [] }
     :babble => Output { due, lines: ["proved", "{number} proved"] }

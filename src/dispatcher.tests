@@ -1,4 +1,4 @@
-import ./bench { Act, Record, Shortage, one_job }
+import ./bench { Act, Parting, Record, Shortage, one_job }
 import ./ledger { Outcome }
 
 const proved = Outcome.proved("")
@@ -410,6 +410,7 @@ test "checkers that exit only after a verdict cost no goal, even if there's room
   jobs: FewJobs,
   retries: SomeRetries,
   lifespan: Lifespan,
+  parting: Parting,
   room: Room,
   start_ms: Milliseconds,
   load_ms: Milliseconds,
@@ -430,6 +431,7 @@ test "checkers that exit only after a verdict cost no goal, even if there's room
     hello: "hello {start_ms} ok",
     shortage: Shortage { label: each("nothing", "hello", "shared"), room },
     lifespan: lifespan,
+    parting: parting,
   )
 
   for number, outcome in run.outcomes {

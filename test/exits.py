@@ -1,10 +1,13 @@
 #!/usr/bin/env python3
 """Runs the built program, $PROGRAM, against real checkers that exit in awkward ways."""
+import itertools
 import os
 import random
 import signal
 import subprocess
+import tempfile
 import time
+from concurrent.futures import ThreadPoolExecutor
 from pathlib import Path
 
 
@@ -111,6 +114,25 @@ def test_a_timeout_or_a_signal_kills_everything_at_once():
 def test_a_checker_that_is_slow_to_exit_costs_no_goal():
     checker = ONE_GOAL + "exec <&- >&-; sleep 2"
     assert run(checker, 3, "--jobs", "1", "--retries", "5", "--timeout", "1s") == proofs(3)
+
+
+def test_only_a_checker_with_a_verdict_and_both_pipes_closed_counts_as_having_exited():
+    def check(closing, has_verdict, closes_early, is_logged):
+        # Only the first checker stalls, so a request that's retried succeeds.
+        folder = tempfile.mkdtemp(dir=".")
+        checker = f"mkdir {folder}/first 2> /dev/null || {{ {answering(2)} exit; }}\n"
+        checker += f"echo $$ > {folder}/pid\n" + ("exec > >(cat)\n" if is_logged else "")
+        checker += answering(int(has_verdict)) + ("" if closes_early else "sleep 0.2; ")
+        checker += f"exec {closing}; sleep 120"
+        expected = proofs(2)
+        if not (has_verdict and closing == "<&- >&-"):
+            expected[has_verdict] = f"unknown g{int(has_verdict)}: the checker timed out"
+        assert run(checker, 2, "--jobs", "1", "--timeout", "2s") == expected, checker
+        assert not Path("/proc", Path(folder, "pid").read_text().strip()).exists(), checker
+
+    cases = itertools.product(["", "<&-", ">&-", "<&- >&-"], *[[False, True]] * 3)
+    with ThreadPoolExecutor(16) as pool:
+        list(pool.map(lambda case: check(*case), cases))
 
 
 for name, test in list(globals().items()):
