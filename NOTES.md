@@ -11,7 +11,7 @@
 5. On its way to a goal, a checker never undoes the beginning that they share, and never loads an assumption that the goal lacks.
 6. No checker, and nothing that a checker started, is left running afterward.
 7. The checker is asked exactly the statement that was written, and the verdict carries the goal's whole name.
-8. With retries allowed, a checker that exits only after it has given a verdict costs no goal, whatever the number of jobs. Its replies have to arrive in time, and within a second of its exit.
+8. With retries allowed, a checker that exits only after it has given a verdict costs no goal, whatever the number of jobs. Its replies have to arrive in time, and within a second of its exit. If it's still running when a time limit ends, it has to have closed both its input and its output.
 9. A verdict is reused only if that checker really gave it, for exactly that statement under exactly those assumptions, in order.
 10. A crash, a timeout, a kill or a damaged file of verdicts never becomes a proof or a refutation, in this run or a later one.
 11. With a checker that always answers a request the same way under the same assumptions, every goal's line is the same with `--keep` as without, however the goals were edited between runs. But a quoted stray reply or a cut note may depend on its request's number.
@@ -29,6 +29,7 @@
 - If no fresh checker can get to a last try, because a start or an assumption on the way keeps failing, that try waits until all other work is done. If no checker has loaded the failing step since the crash, one that still holds it gets the try. Otherwise the idle checkers may have taken all the room, so they're closed, and a fresh one sets out alone.
 - A whole reply that's read before its checker is killed counts, even if the checker then crashes. A line with no ending doesn't count.
 - A checker that has exited when its time limit ends hasn't timed out, even if something that it started is still running.
+- A checker that has closed its pipes keeps its job until it exits or its time limit ends. If that costs a goal, as with `--retries 0`, the note says that it `closed its input and output`.
 - Only the first 1 MiB of a checker's line is kept. A longer one still counts once it ends, and its note ends in `...`. A rejection's note or a stray line is cut to 2,000 bytes, since it may be repeated for many goals.
 - A rejection isn't retried. It blocks the goals that are still waiting beneath the assumption, and leaves alone any that a checker which accepted it has tried or is trying. If one of those has to be retried, the assumption is loaded again for it.
 - A start or an assumption that crashes or times out more than `--retries` times in a row is left to the checkers that already have it or are on their way. If none has it or is loading it, the goals waiting beneath it are unknown. But if another checker had it when the last try began, there may have been no room for both, so it gets one more try when they're all gone.

@@ -80,6 +80,8 @@ A checker may exit once it has given a verdict, and with `--retries` of 1 or mor
 
 A whole reply that's passed on by something the checker started, such as `tee`, counts if it arrives **within one second of the checker's exit.** Whatever is left then is killed, so a checker that leaves a process running keeps its job for that second. A timeout or a signal kills everything at once, even during that second.
 
+A checker that has given a verdict, and has closed both its input and its output when a time limit ends, counts as having exited, and is killed. **Any other that's still running then has timed out.** So one that's slow to exit should close both before it cleans up, or it can cost the next goal.
+
 ## How goals are routed
 A checker first takes the work that it can reach by retracting the fewest assumptions. It repeats another's loads only if that saves enough waiting, judged by the times measured so far, and otherwise it stays idle. On a long chain of assumptions, it weighs replaying the whole chain against the time that sharing its goals would save. A request that's overdue is expected to take longer still, so goals behind a stuck checker get help. A goal or an assumption that crashes or times out is timed too, along with the reloading that it causes. src/routing.stet has the policy.
 
@@ -118,7 +120,7 @@ These are proved of `--keep`:
 
 Before each try, the program checks that the goal is still waiting. It's only tested that every run ends and prints each goal once, that routing is economical, and that no process is left behind. The tests include these:
 - With generated checkers that crash, hang and babble, every outcome, including unknown, has to follow from what they did with that goal or its own assumptions.
-- With checkers that exit after a few verdicts, every generated goal has to be proved, even if there's room for only one checker. A checker that takes longer than `--timeout` to exit can still cost a goal (REVIEWS.md, bug 2).
+- With checkers that exit after a few verdicts, every generated goal has to be proved, even if there's room for only one checker. They exit when asked or at once, print a stray line, or close their pipes and linger.
 - If licenses or memory leave room for fewer checkers than `--jobs`, generated goals have to get the outcomes that they would with one.
 - Goals and assumptions that keep losing their checkers have to be shared among the jobs. Checkers that are lost just after a verdict can still leave jobs idle (REVIEWS.md, bug 1).
 - One healthy checker loads each shared assumption once. With up to 16, generated trees with uniform times have to finish within a limit that grows with `--reload-weight`. Reloading is held to the weight on chains and under one shared beginning. On other trees it's only tested to stop when the weight is high enough.

@@ -115,7 +115,7 @@ pub fn run(
     expect bench.checkers.size <= policy.jobs
     if state.is_finished() { break }
     bench.advance(edit state)
-    state.enforce_limits(bench.now)
+    state.enforce_limits(bench.now, bench.hung_up())
     expect bench.now < 1h
   }
 
@@ -182,6 +182,10 @@ fn Bench.receive(edit self, slot: SlotId, line: Str) {
     :ramble => Output { due, lines: [success, "by the way"] }
     else => Output { due, lines: ["# working", "{number} {act.name}"] }
   }
+}
+
+fn Bench.hung_up(self) -> List<SlotId> {
+  @checkers.keys().filter(slot => @parting is :hang_up and @checkers[slot].verdicts == @lifespan)
 }
 
 fn Bench.has_room(self, slot: SlotId, label: Str) -> Bool {

@@ -234,23 +234,39 @@ spec fn Dispatcher.follows_reply(
   }
 }
 
-// If the goal has a new outcome, then that's a timeout, of a request that really ran out of time.
-spec fn Dispatcher.follows_timeouts(self, before: Dispatcher, goal: GoalId, now: Duration) -> Bool {
+// If the goal has a new outcome, then that comes of a request that really ran out of time. It's a
+// timeout, unless that request's checker had given a verdict and hung up, which counts as an exit.
+spec fn Dispatcher.follows_timeouts(
+  self,
+  before: Dispatcher,
+  goal: GoalId,
+  now: Duration,
+  hung_up: [SlotId],
+) -> Bool {
   @state(goal) == before.state(goal) or match @state(goal) {
-    some(:settled(:fault(:timed_out))) =>
-      before.is_overdue(:attempt(goal), before.policy.goal_timeout, now)
-    some(:settled(:blocked(context, :fault(:timed_out)))) =>
-      before.is_overdue(:load(context), before.policy.load_timeout, now)
+    some(:settled(:fault(fault))) =>
+      before.is_overdue(:attempt(goal), before.policy.goal_timeout, now, hung_up, fault)
+    some(:settled(:blocked(context, :fault(fault)))) =>
+      before.is_overdue(:load(context), before.policy.load_timeout, now, hung_up, fault)
     some(:settled(_)) => false
     else => true
   }
 }
 
-spec fn Dispatcher.is_overdue(self, request: Request, limit: Duration, now: Duration) -> Bool {
-  any slot in @slots {
+spec fn Dispatcher.is_overdue(
+  self,
+  request: Request,
+  limit: Duration,
+  now: Duration,
+  hung_up: [SlotId],
+  fault: Fault,
+) -> Bool {
+  any id: SlotId, slot in @slots {
     slot is :running(checker)
       and checker.session.pending == request
       and now >= checker.sent_at + limit
+      and fault
+        == if hung_up.has(id) and not checker.session.is_fresh { hang_up } else { :timed_out }
   }
 }
 
@@ -306,6 +322,9 @@ spec fn Dispatcher.blocks_only(
 
 // How often an idle checker reconsiders, since the others' requests become overdue as time passes.
 const rethink_interval = 20ms
+
+// A checker that closes its pipes after a verdict has as good as exited, however long it takes.
+const hang_up = Fault.ended("closed its input and output")
 
 pub fn Dispatcher.new(
   take goals: Tree,
@@ -451,24 +470,30 @@ pub fn Dispatcher.interrupt(edit self) {
 
 // The checkers that `enforce_limits` would give up on.
 pub fn Dispatcher.out_of_time(self, now: Duration) -> List<SlotId> {
-  slots = List.filled_by(@slots.size, index => SlotId(index))
-  slots.filter(slot => @deadline(slot) is some(deadline) and now >= deadline)
+  List.filled_by(@slots.size, index => SlotId(index)).filter(slot => @is_out_of_time(slot, now))
 }
 
 // Gives up on the checkers that were out of time at `now`. Replies up to then must have been heard.
-pub fn Dispatcher.enforce_limits(edit self, now: Duration) {
-  claim every goal: GoalId { @follows_timeouts(old self, goal, now) }
+// `hung_up` has those that have closed both their input and their output.
+pub fn Dispatcher.enforce_limits(edit self, now: Duration, hung_up: [SlotId]) {
+  claim every goal: GoalId { @follows_timeouts(old self, goal, now, hung_up) }
   claim every slot in @slots { slot.is_in_time(@policy, now) }
 
   for index in 0..@slots.size {
     // The slots so far are in time, and the rest are untouched.
     invariant every done in 0..index { @slots[done].is_in_time(@policy, now) }
     invariant every later in index..@slots.size { @slots[later] == (old @slots)[later] }
-    invariant every goal: GoalId { @follows_timeouts(old self, goal, now) }
+    invariant every goal: GoalId { @follows_timeouts(old self, goal, now, hung_up) }
 
     slot = SlotId(index)
-    if @deadline(slot) is some(deadline) and now >= deadline { @kill(slot, :timed_out, now) }
+    if not @is_out_of_time(slot, now) { continue }
+    has_verdict = @slots[slot] is :running(checker) and not checker.session.is_fresh
+    @kill(slot, if has_verdict and hung_up.has(slot) { hang_up } else { :timed_out }, now)
   }
+}
+
+fn Dispatcher.is_out_of_time(self, slot: SlotId, now: Duration) -> Bool {
+  @deadline(slot) is some(deadline) and now >= deadline
 }
 
 fn Dispatcher.deadline(self, slot: SlotId) -> Duration? {

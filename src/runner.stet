@@ -2,6 +2,7 @@
 // do.
 import children { Children }
 import exec
+import net
 import system
 import tasks
 import unix
@@ -49,7 +50,8 @@ pub fn run(edit state: Dispatcher, checker: Command, on_progress: fn(Dispatcher)
     if state.patience(woke_at) == 0s {
       processes.catch_up(edit state, began)
       processes.collect_exited(edit state, woke_at, began)
-      state.enforce_limits(woke_at)
+      hung_up = state.out_of_time(woke_at).filter(slot => processes.has_hung_up(slot))
+      state.enforce_limits(woke_at, hung_up)
     }
   }
 
@@ -135,6 +137,15 @@ fn Processes.has_exited(self, slot: SlotId) -> Bool {
   child = @running.child(slot) else return true
   pid = Exec.pid(child)
   pid == 0 or Machine.process(pid) is :failed(:missing)
+}
+
+// Whether the checker has closed both its input and its output.
+fn Processes.has_hung_up(self, slot: SlotId) -> Bool {
+  child = @running.child(slot) else return true
+  [exec.Stream.input, :output].all(stream => {
+    pipe = Exec.stream(child, stream) else return true
+    tasks.limit_waits(shortest_wait, () => Net.wait_for_close(pipe)) is :closed
+  })
 }
 
 fn Processes.dismiss(edit self, slot: SlotId) {
