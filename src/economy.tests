@@ -1,6 +1,6 @@
 // Checks that several checkers weigh reloading against idle time, on trees of many shapes.
 // The limits come from the work that's in the tree, and not from the router's estimates.
-import ./bench { Record, one_job }
+import ./bench { Parting, Record, one_job }
 import ./dispatcher { Policy }
 
 // What NOTES.md says a goal is expected to take until one has been timed.
@@ -262,4 +262,35 @@ test "a few slow goals among quick ones cause no more reloading than their own t
   // Some helpers may set out on the first guess, with or without the slow goals.
   all_quick = run_uneven(load_ms, List.filled(603 + later_count, 0), jobs)
   expect (run.effort.loads - all_quick.effort.loads) * load_ms <= slow.sum()
+}
+
+// Instant goals, beneath a library if that takes any time to load.
+fn instant_goals(count: Size, library_ms: Int, has_own_assumptions: Bool) -> Workload {
+  var workload = Workload { load_ms: library_ms, goal_ms: 0 }
+  if library_ms > 0 { workload.assume(0) }
+  workload.load_ms = 0
+  for _ in 0..count { workload.add_leaf(min(library_ms, 1), has_own_assumptions) }
+  workload
+}
+
+test "checkers that exit after a verdict use all the jobs" {
+  set_time_limit(120s)
+  (workload, start_ms, lifespan, parting, limit) = each(
+    (instant_goals(400, 500, true), 0, 1, Parting.when_asked, 27s),
+    (instant_goals(400, 500, true), 0, 1, Parting.at_once, 27s),
+    (instant_goals(2000, 500, true), 0, 10, Parting.when_asked, 15s),
+    (instant_goals(200, 0, true), 500, 1, Parting.when_asked, 15s),
+    (instant_goals(400, 500, false), 0, 1, Parting.stray_line, 27s),
+  )
+
+  run = bench.run(
+    workload.text,
+    Policy { ..one_job, jobs: 8 },
+    hello: "hello {start_ms} ok",
+    lifespan: lifespan,
+    parting: parting,
+  )
+  expect run.outcomes.all(outcome => outcome is :proved(_))
+  expect run.took < limit
+  expect run.effort.starts <= workload.goals / lifespan + 8
 }
