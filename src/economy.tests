@@ -294,3 +294,51 @@ test "checkers that exit after a verdict use all the jobs" {
   expect run.took < limit
   expect run.effort.starts <= workload.goals / lifespan + 8
 }
+
+type Lifespan = Int where 1 <= it <= 4
+type LeafSize = Int where 1 <= it <= 3
+
+test "work is shared wherever a checker's last verdict leaves it" (
+  parting: Parting,
+  lifespan: Lifespan,
+  leaf_depth: GoalCount,
+  leaf_size: LeafSize,
+  is_start_slow: Bool,
+  slow_ms: SlowMilliseconds,
+  jobs: FewJobs,
+  weight: LowWeight,
+) {
+  set_time_limit(120s)
+  var workload = Workload { load_ms: if is_start_slow { 0 } else { slow_ms }, goal_ms: 0 }
+  workload.assume(0)
+  workload.load_ms = 0
+  while workload.goals < 40 * lifespan {
+    for depth in 1..=leaf_depth { workload.assume(depth) }
+    for _ in 0..leaf_size { workload.add_goal(1 + leaf_depth) }
+  }
+
+  took = [1, Int(jobs)].map(
+    count => bench.run(
+      workload.text,
+      Policy {
+        ..one_job,
+        jobs: count,
+        goal_timeout: 10s,
+        load_timeout: 10s,
+        reload_weight: weight,
+      },
+      hello: "hello {if is_start_slow { slow_ms } else { 0 }} ok",
+      retract: "retract 0 ok",
+      lifespan: lifespan,
+      parting: parting,
+    ).took
+  )
+
+  // It takes 40 checkers, however they're shared, and the run doesn't wait for the last to leave.
+  life = took[0] / 39 + 20ms
+
+  // Beyond an even share, it takes a life to learn what they cost and one to even out at the end.
+  // And each job may stay idle to save a reload.
+  extra_lives = 2 + weight * (jobs - 1)
+  expect took[1] <= took[0] / jobs + life * extra_lives
+}
