@@ -83,7 +83,7 @@ A whole reply that's passed on by something the checker started, such as `tee`, 
 A checker that has given a verdict, and has closed both its input and its output when a time limit ends, counts as having exited, and is killed. **Any other that's still running then has timed out.** So one that's slow to exit should close both before it cleans up, or it can cost the next goal.
 
 ## How goals are routed
-A checker first takes the work that it can reach by retracting the fewest assumptions. It repeats another's loads only if that saves enough waiting, judged by the times measured so far, and otherwise it stays idle. On a long chain of assumptions, it weighs replaying the whole chain against the time that sharing its goals would save. A request that's overdue is expected to take longer still, so goals behind a stuck checker get help. A goal or an assumption that crashes or times out is timed too, along with the reloading that it causes. src/routing.stet has the policy.
+A checker first takes the work that it can reach by retracting the fewest assumptions. It repeats another's loads only if that saves enough waiting, judged by the times measured so far, and otherwise it stays idle. On a long chain of assumptions, it weighs replaying the whole chain against the time that sharing its goals would save. A request that's overdue is expected to take longer still, so goals behind a stuck checker get help. A checker that's lost is timed too, along with the reloading that it causes, whatever it was doing. So checkers that exit after a few verdicts share the work like any others. src/routing.stet has the policy.
 
 The next n goals beneath an assumption are expected to take as long as the latest n there did. If fewer have been timed, their mean stands in for the rest, and if none has, the whole run's goals are used. This still guesses badly where the pace changes:
 - When slow goals follow quick ones, helpers come a few at a time, as the slow ones add up. With 8 jobs and a 1 s assumption, 24 goals of 1.5 s take about 12 s after 3,000 instant ones, and 8 s before them.
@@ -122,7 +122,7 @@ Before each try, the program checks that the goal is still waiting. It's only te
 - With generated checkers that crash, hang and babble, every outcome, including unknown, has to follow from what they did with that goal or its own assumptions.
 - With checkers that exit after a few verdicts, every generated goal has to be proved, even if there's room for only one checker. They exit when asked or at once, print a stray line, or close their pipes and linger.
 - If licenses or memory leave room for fewer checkers than `--jobs`, generated goals have to get the outcomes that they would with one.
-- Goals and assumptions that keep losing their checkers have to be shared among the jobs. Checkers that are lost just after a verdict can still leave jobs idle (REVIEWS.md, bug 1).
+- Goals and assumptions that keep losing their checkers have to be shared among the jobs, and so does generated work whose checkers leave after a few verdicts.
 - One healthy checker loads each shared assumption once. With up to 16, generated trees with uniform times have to finish within a limit that grows with `--reload-weight`. Reloading is held to the weight on chains and under one shared beginning. On other trees it's only tested to stop when the weight is high enough.
 - A generated run of slow goals has to get help in a time that doesn't grow with the quick ones before it, and three slow goals after many quick ones may cause no more reloading than their own time.
 - Checkers have to do just what they would if the reused goals weren't in the file, and randomly changed goals have to print the same lines with `--keep` as without, even as `--by-assumption` comes and goes.

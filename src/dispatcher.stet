@@ -649,10 +649,6 @@ fn Dispatcher.recover(edit self, slot: SlotId, fault: Fault, now: Duration) {
   :running(lost) = copy @slots[slot] else panic("only a running checker is lost")
   @slots[slot] = :dying(lost.reach())
   @effort.losses += 1
-  if lost.session.pending is some(request) {
-    @timings.record_loss(request, now - lost.asked_at, lost.session.held, @goals)
-  }
-
   match lost.session.pending {
     some(:attempt(goal)) => {
       @goal_faults.get_or_insert(goal, 0) += 1
@@ -680,6 +676,16 @@ fn Dispatcher.recover(edit self, slot: SlotId, fault: Fault, now: Duration) {
       @note_failed_load(slot, loaded.context, fault, now)
     }
   }
+
+  @time_loss(lost, fault, now)
+}
+
+fn Dispatcher.time_loss(edit self, lost: Checker, fault: Fault, now: Duration) {
+  request = lost.session.pending
+  took = if request is none { 0s } else { now - lost.asked_at }
+  needed = lost.session.held.filter(context => @backlog.at(context).goal_count > 0)
+  is_spent = not lost.session.is_fresh and fault is not :timed_out
+  @timings.record_loss(request, took, needed, is_spent, @goals)
 }
 
 fn Dispatcher.blame_load(edit self, context: ContextId, fault: Fault, lost: Checker) {

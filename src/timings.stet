@@ -24,6 +24,10 @@ type History { totals: List<Duration> = [] }
 
 fn History.add(edit self, took: Duration) { @totals.push((@totals.last() else 0s) + took) }
 
+fn History.prolong_latest(edit self, extra: Duration) {
+  if not @totals.is_empty() { @totals[@totals.size - 1] += extra }
+}
+
 fn History.mean(self) -> Duration? { (try @totals.last()) / @totals.size }
 
 // How long the latest `count` goals took. If there were fewer, their mean stands in for the rest.
@@ -56,21 +60,27 @@ pub fn Timings.record(edit self, request: Request, took: Duration, goals: Tree) 
   }
 }
 
-// A request that loses its checker holds up the work behind it until the stack is rebuilt too.
+// The loss of a checker holds up the work behind it until `needed` is rebuilt, whatever it was
+// doing. It's spent if it may just have exited after its latest verdict.
 pub fn Timings.record_loss(
   edit self,
-  request: Request,
+  request: Request?,
   took: Duration,
-  held: [ContextId],
+  needed: [ContextId],
+  is_spent: Bool,
   goals: Tree,
 ) {
-  cost = took + held.sum(context => @predict(:load(context), goals))
-  match request {
-    :retract => {}
-    :attempt(_) => @record(request, cost, goals)
+  cost = took + needed.sum(context => @predict(:load(context), goals))
+  if request is some(:attempt(goal)) { return @record(:attempt(goal), cost, goals) }
 
-    // That says nothing of how long this assumption takes when it does load.
-    :load(context) => @record_above(context, cost, goals)
+  // This says nothing of how long any one assumption takes when it does load.
+  for context in needed {
+    edit samples = @samples[context]
+    if is_spent {
+      samples.goals_beneath.prolong_latest(cost)
+    } else {
+      samples.loads_beneath.add(cost)
+    }
   }
 }
 
