@@ -342,3 +342,32 @@ test "work is shared wherever a checker's last verdict leaves it" (
   extra_lives = 2 + weight * (jobs - 1)
   expect took[1] <= took[0] / jobs + life * extra_lives
 }
+
+// A chain with `width` cases beside each step. Each is `depth` assumptions over `size` goals.
+data Cases { width: Size = 1, depth: Size = 1, size: Size = 1, load_ms: Int }
+
+fn Workload.add_cases(edit self, length: Size, step_ms: Int, cases: Cases) {
+  first = @depth
+  for top in first..first + length {
+    @load_ms = cases.load_ms
+    for _ in 0..cases.width {
+      for depth in top..top + cases.depth { @assume(depth) }
+      for _ in 0..cases.size { @add_goal(top + cases.depth) }
+    }
+
+    @load_ms = step_ms
+    @assume(top)
+  }
+}
+
+fn Record.library_loads(self) -> Size { @loads.count(load => load.stack == ["a1"]) }
+
+test "slow cases along a chain use all the jobs, unless the weight is high" {
+  set_time_limit(120s)
+  (weight, limit, most_libraries) = each((0, 58s, 8), (1, 65s, 8), (10, 150s, 3), (100, 410s, 1))
+  var workload = Workload { load_ms: 5000, goal_ms: 0 }
+  workload.assume(0)
+  workload.add_cases(200, 0, Cases { load_ms: 2000 })
+  run = workload.run(8, weight)
+  expect run.took < limit and run.library_loads() <= most_libraries
+}
