@@ -303,6 +303,7 @@ test "work is shared wherever a checker's last verdict leaves it" (
   lifespan: Lifespan,
   leaf_depth: GoalCount,
   leaf_size: LeafSize,
+  is_along_chain: Bool,
   is_start_slow: Bool,
   slow_ms: SlowMilliseconds,
   jobs: FewJobs,
@@ -312,17 +313,26 @@ test "work is shared wherever a checker's last verdict leaves it" (
   var workload = Workload { load_ms: if is_start_slow { 0 } else { slow_ms }, goal_ms: 0 }
   workload.assume(0)
   workload.load_ms = 0
+  var top = 1
   while workload.goals < 40 * lifespan {
-    for depth in 1..=leaf_depth { workload.assume(depth) }
-    for _ in 0..leaf_size { workload.add_goal(1 + leaf_depth) }
+    for depth in top..top + leaf_depth { workload.assume(depth) }
+    for _ in 0..leaf_size { workload.add_goal(top + leaf_depth) }
+    if is_along_chain {
+      workload.assume(top)
+      top += 1
+    }
   }
 
+  // On a bare chain, everyone has to wait at a step whose last try is kept for a fresh checker.
+  // With enough retries, it never comes to that.
+  retries = if is_along_chain and leaf_depth == 0 { 100 } else { 1 }
   took = [1, Int(jobs)].map(
     count => bench.run(
       workload.text,
       Policy {
         ..one_job,
         jobs: count,
+        retries,
         goal_timeout: 10s,
         load_timeout: 10s,
         reload_weight: weight,
@@ -338,8 +348,10 @@ test "work is shared wherever a checker's last verdict leaves it" (
   life = took[0] / 39 + 20ms
 
   // Beyond an even share, it takes a life to learn what they cost and one to even out at the end.
-  // And each job may stay idle to save a reload.
-  extra_lives = 2 + weight * (jobs - 1)
+  // And each job may stay idle to save a reload. A chain is allowed twice that, since a helper
+  // there has to shorten the whole run, and a checker that hangs up at a step looks like a slow
+  // load.
+  extra_lives = (2 + weight * (jobs - 1)) * if is_along_chain { 2 } else { 1 }
   expect took[1] <= took[0] / jobs + life * extra_lives
 }
 
@@ -370,4 +382,48 @@ test "slow cases along a chain use all the jobs, unless the weight is high" {
   workload.add_cases(200, 0, Cases { load_ms: 2000 })
   run = workload.run(8, weight)
   expect run.took < limit and run.library_loads() <= most_libraries
+}
+
+type OneOrTwo = Int where 1 <= it <= 2
+type StepMilliseconds = Int where 0 <= it <= 50
+
+test "a chain gets about as many checkers as the cases beside it are worth" (
+  libraries: Branches,
+  library_ms: SlowMilliseconds,
+  step_ms: StepMilliseconds,
+  width: OneOrTwo,
+  depth: OneOrTwo,
+  size: OneOrTwo,
+  case_ms: GoalMilliseconds,
+  goal_ms: StepMilliseconds,
+  jobs: SeveralJobs,
+  weight: Weight,
+) {
+  set_time_limit(120s)
+  length = 40
+  var workload = Workload { load_ms: library_ms, goal_ms }
+  for level in 0..libraries { workload.assume(level) }
+  workload.add_cases(length, step_ms, Cases { width, depth, size, load_ms: case_ms })
+  run = workload.run(jobs, weight)
+
+  // Every checker has to start, go down the chain and back out of a case, but only one does each
+  // case.
+  trip = 1 + libraries * library_ms + length * step_ms + depth
+  one_case = depth * (case_ms + 1) + size * goal_ms
+  all_cases = length * width * one_case
+
+  // Waiting costs no more than any fixed team would. Its helpers may set out a trip late, since it
+  // takes a few cases to learn the pace, and one more evens out the end.
+  for helpers in 0..jobs {
+    team_cost = trip * (2 + weight * helpers) + all_cases / (helpers + 1)
+    expect run.took.ms() <= team_cost + (libraries + 2) * width * one_case
+  }
+
+  // The helpers together may reload for as long as the cases take, by weight. But until a case has
+  // been timed, each of its loads is taken to be like the library's, and may draw a helper. With
+  // several cases to a step, that goes for the whole chain.
+  if width == 1 {
+    helpers = run.library_loads() - 1 - depth
+    expect weight * helpers * libraries * library_ms <= all_cases + workload.goals * guessed_goal_ms
+  }
 }
