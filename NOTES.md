@@ -35,6 +35,7 @@
 - A start or an assumption that crashes or times out more than `--retries` times in a row is left to the checkers that already have it or are on their way. If none has it or is loading it, the goals waiting beneath it are unknown. But if another checker had it when the last try began, there may have been no room for both, so it gets one more try when they're all gone.
 - A checker that exits or prints a stray line together with its `ok` has failed that start or assumption. If that comes later, or after a verdict, it may count against the next request.
 - Until one of each has been timed, a goal and a start are expected to take 100 ms, and an assumption 1 s.
+- A chain follows the longest way down to a waiting goal, and everything else that hangs from it is a side branch. Its steps and its side branches are timed apart, each by the nearer half of the chain so far.
 - A goal that's being tried is overdue once it has taken longer than the mean of all those timed beneath its assumptions.
 - Checkers are started only as they're needed. At the end, or to make room, they have one second to exit after their input closes. After a signal or a timeout they're killed at once.
 - The lines in a file of goals end with LF or CR LF. Any other line break inside a statement or a comment is refused.

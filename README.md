@@ -83,13 +83,15 @@ A whole reply that's passed on by something the checker started, such as `tee`, 
 A checker that has given a verdict, and has closed both its input and its output when a time limit ends, counts as having exited, and is killed. **Any other that's still running then has timed out.** So one that's slow to exit should close both before it cleans up, or it can cost the next goal.
 
 ## How goals are routed
-A checker first takes the work that it can reach by retracting the fewest assumptions. It repeats another's loads only if that saves enough waiting, judged by the times measured so far, and otherwise it stays idle. On a long chain of assumptions, it weighs replaying the whole chain against the time that sharing its goals would save. A request that's overdue is expected to take longer still, so goals behind a stuck checker get help. A checker that's lost is timed too, along with the reloading that it causes, whatever it was doing. So checkers that exit after a few verdicts share the work like any others. src/routing.stet has the policy.
+A checker first takes the work that it can reach by retracting the fewest assumptions. It repeats another's loads only if that saves enough waiting, judged by the times measured so far, and otherwise it stays idle. On a long chain of assumptions, it weighs replaying the whole chain against the time that sharing its goals and side branches would save. A request that's overdue is expected to take longer still, so goals behind a stuck checker get help. A checker that's lost is timed too, along with the reloading that it causes, whatever it was doing. So checkers that exit after a few verdicts share the work like any others. src/routing.stet has the policy.
 
 The next n goals beneath an assumption are expected to take as long as the latest n there did. If fewer have been timed, their mean stands in for the rest, and if none has, the whole run's goals are used. This still guesses badly where the pace changes:
 - When slow goals follow quick ones, helpers come a few at a time, as the slow ones add up. With 8 jobs and a 1 s assumption, 24 goals of 1.5 s take about 12 s after 3,000 instant ones, and 8 s before them.
-- A slow goal among the first few of thousands is taken as typical, and can draw every job for nothing. So can a long run of slow goals that's about to end.
+- A slow goal among the first few of thousands is taken as typical, and can draw every job for nothing. So can a long run of slow goals that's about to end, or a slow side branch near the top of a long chain.
 
 Before any goal has been timed, helpers set out on a guess of 100 ms for each. That can cost every job a slow load for little gain. A higher `--reload-weight` or fewer `--jobs` limits it.
+
+While an assumption waits for its last try, so does everything beneath it. That costs checkers which exit after a few verdicts some of their speed on a long chain with no side branches, and a higher `--retries` avoids it.
 
 ## What's proved, and what's tested
 The checker is trusted to do what it says. The proofs are about the program's own record of a run, and don't rule out a panic or a hang. What goes into that record or comes out of it is only tested:
@@ -124,6 +126,7 @@ Before each try, the program checks that the goal is still waiting. It's only te
 - If licenses or memory leave room for fewer checkers than `--jobs`, generated goals have to get the outcomes that they would with one.
 - Goals and assumptions that keep losing their checkers have to be shared among the jobs, and so does generated work whose checkers leave after a few verdicts.
 - One healthy checker loads each shared assumption once. With up to 16, generated trees with uniform times have to finish within a limit that grows with `--reload-weight`. Reloading is held to the weight on chains and under one shared beginning. On other trees it's only tested to stop when the weight is high enough.
+- Generated chains with a slow library and slow cases beside their steps have to finish about as soon as any fixed team of checkers would, allowing for the weight. With one case to a step, their reloading is held to the weight too.
 - A generated run of slow goals has to get help in a time that doesn't grow with the quick ones before it, and three slow goals after many quick ones may cause no more reloading than their own time.
 - Checkers have to do just what they would if the reused goals weren't in the file, and randomly changed goals have to print the same lines with `--keep` as without, even as `--by-assumption` comes and goes.
 - Hundreds of goals that repeat an assumption may draw no more checkers than the goals beside them do.

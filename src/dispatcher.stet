@@ -346,7 +346,7 @@ pub fn Dispatcher.new(
   Dispatcher {
     ledger: Ledger.new(goals, reused),
     policy,
-    timings: Timings.new(goals),
+    timings: Timings.new(goals, waiting),
     slots: List.filled(min(policy.jobs, waiting.goal_count()), Slot.vacant),
     backlog: waiting,
     goals,

@@ -62,8 +62,8 @@ type Opening {
 // What a helper would share if it stayed with a crowd until all the goals beneath were done.
 type Partnership {
   partners: Size,
-  wait: Duration,       // until the last of those goals begins, leaving out the loads on the way
-  reloading: Duration,  // those loads, all of which the helper may have to repeat
+  wait: Duration,       // until the last of those goals begins, leaving out their chain's steps
+  reloading: Duration,  // those steps, all of which the helper may have to repeat
 }
 
 // What it takes to reach an opening. Less is better, and reloading matters most.
@@ -258,11 +258,9 @@ fn Situation.partnership(self, context: ContextId, crowd: Crowd, busy_count: Siz
   branch = @backlog.at(context)
   all_goals = @backlog.goal_count()
   partners = max(crowd.size, (busy_count * branch.goal_count + all_goals / 2) / all_goals)
-  Partnership {
-    partners,
-    wait: crowd.first_free + @timings.next_goals(context, max(branch.try_count - 1, 0)) / partners,
-    reloading: @timings.typical_load(context) * (branch.open_descendants - crowd.open_descendants),
-  }
+  loads = @timings.loads_left(context, branch.open_descendants - crowd.open_descendants, @goals)
+  shared = @timings.next_goals(context, max(branch.try_count - 1, 0)) + loads.sides
+  Partnership { partners, wait: crowd.first_free + shared / partners, reloading: loads.steps }
 }
 
 fn Situation.work_left(self, context: ContextId, crowd: Crowd) -> Duration {

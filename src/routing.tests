@@ -37,7 +37,7 @@ fn route(
   barred: [ContextId] = [],
   reserved: [Request] = [],
 ) -> (Int, Text)? {
-  var backlog = Backlog.new(goals), timings = Timings.new(goals)
+  var backlog = Backlog.new(goals), timings = Timings.new(goals, Backlog.new(goals))
   for id: GoalId, goal in goals.goals {
     if not waiting.has(goal.name) { backlog.remove(id, goals) }
   }
@@ -114,7 +114,7 @@ test "the crowds agree with a plain count" (
   destinations: List<ContextNumber>,
   is_waiting: [Bool; 5],
 ) {
-  var backlog = Backlog.new(goals), timings = Timings.new(goals)
+  var backlog = Backlog.new(goals), timings = Timings.new(goals, Backlog.new(goals))
   for number, waits in is_waiting {
     if not waits { backlog.remove(GoalId(number), goals) }
     timings.record(:load(ContextId(number)), 1s * (1 << number), goals)

@@ -1,4 +1,6 @@
 // Predicts how long a request will take, from those that this run has timed so far.
+import ./backlog { Backlog }
+import ./chains { Link }
 import ./protocol { Request }
 import ./tree { ContextId, Tree, root }
 
@@ -40,13 +42,22 @@ fn History.latest(self, count: Size) -> Duration? {
 type Samples {
   own_loads: Mean = Mean {},
   loads_beneath: Mean = Mean {},
+  steps_beneath: Mean = Mean {},  // the loads further down this context's chain
+  sides_beneath: Mean = Mean {},  // all the other loads beneath
   goals_beneath: History = History {},
 }
 
-pub type Timings { samples: SideTable<ContextId, Samples>, retracts: Mean = Mean {} }
+pub type Timings {
+  samples: SideTable<ContextId, Samples>,
+  links: SideTable<ContextId, Link>,
+  retracts: Mean = Mean {},
+}
 
-pub fn Timings.new(goals: Tree) -> Timings {
-  Timings { samples: SideTable.filled(goals.contexts, Samples {}) }
+pub fn Timings.new(goals: Tree, waiting: Backlog) -> Timings {
+  Timings {
+    samples: SideTable.filled(goals.contexts, Samples {}),
+    links: chains.links(goals, waiting),
+  }
 }
 
 pub fn Timings.record(edit self, request: Request, took: Duration, goals: Tree) {
@@ -80,13 +91,22 @@ pub fn Timings.record_loss(
       samples.goals_beneath.prolong_latest(cost)
     } else {
       samples.loads_beneath.add(cost)
+      samples.sides_beneath.add(cost)
     }
   }
 }
 
 fn Timings.record_above(edit self, loaded: ContextId, took: Duration, goals: Tree) {
-  for context in goals.path(loaded) {
-    if context != loaded { @samples[context].loads_beneath.add(took) }
+  path = goals.path(loaded)
+  chain_top = path.size - 1 - @links[loaded].above
+  for depth, context in path[..path.size - 1] {
+    edit samples = @samples[context]
+    samples.loads_beneath.add(took)
+    if depth >= chain_top {
+      samples.steps_beneath.add(took)
+    } else {
+      samples.sides_beneath.add(took)
+    }
   }
 }
 
@@ -94,11 +114,15 @@ pub fn Timings.predict(self, request: Request, goals: Tree) -> Duration {
   match request {
     :retract => @retracts.value() else guessed_retract
     :attempt(goal) => @typical_goal(goals.goals[goal].context)
-    :load(context) => {
-      unmeasured = if context == root { guessed_start } else { @typical_load(root) }
-      @samples[context].own_loads.value() else unmeasured
-    }
+    :load(context) => @samples[context].own_loads.value() else @first_load(context, goals)
   }
+}
+
+// A step is expected to be like the others of its chain, and not like the cases beside them.
+fn Timings.first_load(self, context: ContextId, goals: Tree) -> Duration {
+  if context == root { return guessed_start }
+  if @links[context].below == 0 { return @typical_load(root) }
+  @mean_along_chain(context, goals, samples => samples.steps_beneath) else @typical_load(root)
 }
 
 pub fn Timings.has_timed_goal(self) -> Bool { @samples[root].goals_beneath.totals.size > 0 }
@@ -119,4 +143,31 @@ pub fn Timings.typical_load(self, beneath: ContextId) -> Duration {
   @samples[beneath].loads_beneath.value()
     else @samples[root].loads_beneath.value()
     else guessed_load
+}
+
+// Each checker that goes down a chain loads its steps, but only one has to load a side branch.
+pub data Loading { steps: Duration, sides: Duration }
+
+// How long the `count` loads take that are left beneath a context. Side branches aren't guessed at.
+pub fn Timings.loads_left(self, beneath: ContextId, count: Size, goals: Tree) -> Loading {
+  step =
+    @mean_along_chain(beneath, goals, samples => samples.steps_beneath) else @typical_load(beneath)
+  side = @mean_along_chain(beneath, goals, samples => samples.sides_beneath) else 0s
+  step_count = min(@links[beneath].below, count)
+  Loading { steps: step * step_count, sides: side * (count - step_count) }
+}
+
+// A chain often begins with a library that's far slower than its steps. So this takes the mean
+// beneath the point halfway down to `context`, or the nearest one above that with anything timed
+// beneath it.
+fn Timings.mean_along_chain(
+  self,
+  context: ContextId,
+  goals: Tree,
+  pick: fn(Samples) -> Mean,
+) -> Duration? {
+  chain = goals.path(context).last_items(@links[context].above + 1)
+  upper_half = chain[..=chain.size / 2]
+  timed = upper_half.partition_point(step => pick(@samples[step]).count > 0)
+  pick(@samples[try upper_half[..timed].last()]).value()
 }

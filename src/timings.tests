@@ -5,7 +5,7 @@ const sample = "assume a\n goal g: x\nassume b\n goal h: x\nassume c\n goal i: x
 
 test "an assumption is predicted by its own loads, or else by all the others" {
   goals = outline.parse(sample)
-  var timings = Timings.new(goals)
+  var timings = Timings.new(goals, Backlog.new(goals))
   timings.record(:load(root), 1h, goals)
   expect timings.predict(:load(ContextId(1)), goals) == guessed_load
 
@@ -18,7 +18,7 @@ test "an assumption is predicted by its own loads, or else by all the others" {
 
 test "a goal is predicted by its neighbors, or else by all the others" {
   goals = outline.parse(sample)
-  var timings = Timings.new(goals)
+  var timings = Timings.new(goals, Backlog.new(goals))
   timings.record(:attempt(GoalId(0)), 1s, goals)
   timings.record(:attempt(GoalId(1)), 5s, goals)
   expect timings.predict(:attempt(GoalId(0)), goals) == 1s
@@ -30,7 +30,7 @@ test "the next goals are expected to take as long as that many of the latest did
   count: u8,
 ) {
   goals = outline.parse(sample)
-  var timings = Timings.new(goals)
+  var timings = Timings.new(goals, Backlog.new(goals))
   for seconds in times { timings.record(:attempt(GoalId(0)), 1s * seconds, goals) }
   latest = times.last_items(count).sum(seconds => 1s * seconds)
   expected = if count <= times.size {
