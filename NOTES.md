@@ -1,7 +1,7 @@
 # Notes
 
 ## Open questions
-- Should `--by-assumption` prove a goal whose assumptions no checker has accepted? The ticket makes no exception, but it doesn't lift rule 2 either, so a rejection still blocks the goal. That means its assumptions are still loaded. If that crashes, times out or is interrupted, the goal is unknown, since the mishap may hide a rejection (rule 10). Proving it regardless would save those loads, but would pass a malformed formula that's written twice.
+None, apart from those in REVIEWS.md.
 
 ## Rules that must always hold
 1. A goal is tried only under exactly its own assumptions, in order, with none left over from another.
@@ -46,5 +46,5 @@
 - A full disk is found before any checker starts only if the file is missing or empty, and then leaves it empty. Otherwise it's found at the first new verdict.
 - After a write fails, later verdicts are still kept if they can be. Removing or replacing the file during a run counts as a failed write, and so does a prune that fails. That exit code, 3, outranks the 2 for a checker that won't start.
 - `--prune` replaces the file, so it has to be able to write in the file's folder.
-- With `--by-assumption`, a goal that repeats an assumption is proved at the `ok` for the last of its assumptions, even if that checker then crashes or another rejects one of them.
+- With `--by-assumption`, a goal that repeats an assumption is proved at the `ok` for the last of its assumptions, even if that checker then crashes or another rejects one of them. If loading them crashes, times out or is interrupted first, it's unknown.
 - A proof by assumption is never kept. If such a goal already has a kept verdict, that shows its assumptions were accepted, so nothing is loaded and it counts as reused. Its line is still the proof by assumption, even over a refutation (rule 11), and the entry stays, even with `--prune`.

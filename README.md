@@ -52,7 +52,7 @@ A checker still has to accept all of the goal's assumptions, so they're still lo
 `--keep` never keeps such a proof. If it already has a checker's verdict for the goal, nothing is loaded and the goal counts as reused, but its line is still the one above.
 
 ## Keeping verdicts
-With `--keep FILE`, a run pays only for what's new or unfinished. Each proof or refutation is written to FILE as it arrives, with its note, under its *question*: the checker's program and arguments as written, the version text, the goal's assumptions in order, and its statement. Names, line numbers, indents, comments and other options don't count. An unknown is never kept.
+With `--keep FILE`, a run pays only for what's new or unfinished, except that with `--by-assumption` the repeats' assumptions are loaded on every run, since their proofs aren't kept. Each proof or refutation is written to FILE as it arrives, with its note, under its *question*: the checker's program and arguments as written, the version text, the goal's assumptions in order, and its statement. Names, line numbers, indents, comments and other options don't count. An unknown is never kept.
 
 **A checker that changes behind the same command needs a new `--checker-version`.** That includes an edit to its script, an upgrade of its solver, or a change to a file or a variable that it reads. Otherwise the old checker's verdicts are reused.
 

@@ -1,4 +1,5 @@
 # Reviews
+Bugs 1, 2, 4 and 6 have since been fixed, and questions 1 and 4 are settled as README.md says. The rest are open.
 
 ## 2027-01-08, at 37b8ed1
 Three bugs. None gives a false proof or refutation, or tries a goal under the wrong assumptions.
