@@ -96,7 +96,7 @@ While an assumption waits for its last try, so does everything beneath it. That 
 ## What's proved, and what's tested
 The checker is trusted to do what it says. The proofs are about the program's own record of a run, and don't rule out a panic or a hang. What goes into that record or comes out of it is only tested:
 - Reading the options and the file of goals, including which assumptions a line's indent puts it beneath.
-- Wording each request, sending it to the right checker, recognizing every valid reply, and noticing exits and timeouts on time.
+- Wording each request, sending it to the right checker, recognizing every valid reply, and noticing exits, closed pipes and timeouts on time.
 - Wording the report, with its notes and line numbers.
 - Reading and writing `--keep`'s file, including that every verdict gets there and that a damaged entry is never used.
 
@@ -118,7 +118,7 @@ These are proved of `--keep`:
 - A goal's question is built from the checker, each of the goal's own assumptions in order, and its statement. That a different command, version, assumption or statement makes a different question is only tested, and trusts SHA-256 not to collide.
 - A goal reuses only a verdict that was read under its own question. A run adds only a checker's proof or refutation of a goal, under that goal's question.
 - Only a refutation replaces a kept verdict, and only a proof is replaced.
-- Entries are pruned only on request, by a run that would otherwise exit with 0 or 1. That an interruption stops this, and which entries are left, are only tested.
+- Entries are pruned only on request, by a run that would otherwise exit with 0 or 1. That an interruption or a lack of goals stops this, and which entries are left, are only tested.
 
 Before each try, the program checks that the goal is still waiting. It's only tested that every run ends and prints each goal once, that routing is economical, and that no process is left behind. The tests include these:
 - With generated checkers that crash, hang and babble, every outcome, including unknown, has to follow from what they did with that goal or its own assumptions.
@@ -131,4 +131,5 @@ Before each try, the program checks that the goal is still waiting. It's only te
 - Checkers have to do just what they would if the reused goals weren't in the file, and randomly changed goals have to print the same lines with `--keep` as without, even as `--by-assumption` comes and goes.
 - Hundreds of goals that repeat an assumption may draw no more checkers than the goals beside them do.
 - A file of verdicts is cut off at each byte, and has each bit of its entries flipped. Runs that keep or prune meet simulated kills, power cuts, failing disks and each other.
+- Real checkers send their replies through generated chains of loggers, leave processes behind, and close each of their pipes before a time limit.
 - Real processes get 20,000 goals, a chain of 2,000 assumptions, a 300 MB line, signals and suspensions. Reusing 100,000 goals, each under one assumption, has to take less than three seconds.

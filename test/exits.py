@@ -95,7 +95,7 @@ def test_a_timeout_or_a_signal_kills_everything_at_once():
     for ending, options, sent in [
         ("sleep 120", ["--timeout", "300ms"], None),
         ("sleep 120", [], signal.SIGTERM),
-        ("exit", ["--timeout", "100ms"], None),
+        ("exit", ["--timeout", "300ms"], None),
         ("exit", [], signal.SIGTERM),
         ("exit", [], signal.SIGKILL),
     ]:
