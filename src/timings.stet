@@ -167,7 +167,9 @@ fn Timings.mean_along_chain(
   pick: fn(Samples) -> Mean,
 ) -> Duration? {
   chain = goals.path(context).last_items(@links[context].above + 1)
-  upper_half = chain[..=chain.size / 2]
+  halfway = chain.size / 2
+  if pick(@samples[chain[halfway]]).value() is some(mean) { return mean }
+  upper_half = chain[..halfway]
   timed = upper_half.partition_point(step => pick(@samples[step]).count > 0)
   pick(@samples[try upper_half[..timed].last()]).value()
 }
