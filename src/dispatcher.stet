@@ -1,6 +1,9 @@
 // The state of a whole run. It's told what the checkers did and when, and answers with orders. It
 // knows nothing about processes or clocks, and `now` is always the time since the run began.
-part dispatcher/last_tries, dispatcher/specs
+//
+// This file has the state, its claims, and what a reply does. The parts have the rest.
+part dispatcher/slots, dispatcher/planning, dispatcher/time_limits
+part dispatcher/losses, dispatcher/last_tries, dispatcher/specs
 
 import printf
 import ./backlog { Backlog }
@@ -32,39 +35,6 @@ pub type Order = start(SlotId) | send(SlotId, Text) | kill(SlotId) | dismiss(Slo
 
 // How much was asked of the checkers, and how many of them were lost.
 pub data Effort { starts: Size = 0, loads: Size = 0, retracts: Size = 0, losses: Size = 0 }
-
-// A load that was acknowledged, and how often in a row it had failed until then.
-type Loaded { context: ContextId, earlier_faults: Int }
-
-type Checker {
-  session: Session,
-  destination: ContextId,
-  asked_at: Duration,
-  sent_at: Duration,            // when the request had been written, which starts its time limit
-  just_loaded: Loaded? = none,  // from the reply until the next plan
-  had_rival: Bool = false,      // whether another process had the context when its last load began
-}
-
-// A slot is dying from a kill or a dismissal until the process is gone. Whatever it prints then is
-// ignored, but it still takes up whatever its last context needs, such as a license or memory.
-type Slot = vacant | running(Checker) | dying(ContextId)
-
-// The deepest context that the checker holds or is loading.
-fn Checker.reach(self) -> ContextId {
-  if @session.pending is some(:load(context)) { return context }
-  @session.held.last() else panic("a checker holds the root unless it's loading it")
-}
-
-// Whether the slot's process holds `context` or has begun to load it.
-fn Slot.takes_up(self, context: ContextId, goals: Tree) -> Bool {
-  reach = match self {
-    :vacant => return false
-    :running(checker) => checker.reach()
-    :dying(last) => last
-  }
-
-  goals.path(reach).get(goals.path(context).size - 1) == context
-}
 
 pub type Dispatcher {
   pub readonly goals: Tree,
@@ -155,12 +125,6 @@ pub type Dispatcher {
   // A checker's stack is never forgotten while it's in use, and one that's lost isn't used again.
   claim every method except [hear, note_end, interrupt] { @keeps_stacks(old self) }
 
-// How often an idle checker reconsiders, since the others' requests become overdue as time passes.
-const rethink_interval = 20ms
-
-// A checker that closes its pipes after a verdict has as good as exited, however long it takes.
-const hang_up = Fault.ended("closed its input and output")
-
 pub fn Dispatcher.new(
   take goals: Tree,
   policy: Policy,
@@ -195,45 +159,6 @@ pub fn Dispatcher.is_finished(self) -> Bool {
     and not @slots.any(
       slot => slot is :running(checker) and checker.session.pending is some(:attempt(_))
     )
-}
-
-// Finds work for the idle checkers, and returns what has to be done.
-pub fn Dispatcher.plan(edit self, now: Duration) -> List<Order> {
-  claim @only_begins_goals(old self)
-
-  @pursue_last_tries(now)
-  for index in 0..@slots.size {
-    invariant @only_begins_goals(old self) and @keeps_stacks(old self)
-
-    @keep_course(SlotId(index), now)
-  }
-
-  while @best_move(now) is some((slot, goal)) { @step_toward(slot, goal, now) }
-
-  @end_standstill(now)
-  replace(edit @orders, [])
-}
-
-// Notes that a slot's request has been written, which may be well after it was planned.
-pub fn Dispatcher.note_sent(edit self, slot: SlotId, now: Duration) {
-  claim @ledger == old @ledger
-
-  :running(checker) = edit @slots[slot] else panic("only a running checker is sent a request")
-  checker.sent_at = now
-}
-
-// How long `enforce_limits` and `plan` can wait, if no checker does anything.
-pub fn Dispatcher.patience(self, now: Duration) -> Duration {
-  var patience = forever
-  for slot: SlotId, state in @slots {
-    if @deadline(slot) is some(deadline) {
-      patience = min(patience, deadline - now)
-    } else if state is not :dying(_) and @backlog.goal_count() > 0 {
-      patience = min(patience, rethink_interval)
-    }
-  }
-
-  max(patience, 0s)
 }
 
 // Takes one whole line that a checker printed.
@@ -303,137 +228,6 @@ pub fn Dispatcher.interrupt(edit self) {
   @slots = List.filled(@slots.size, Slot.vacant)
 }
 
-// The checkers that `enforce_limits` would give up on.
-pub fn Dispatcher.out_of_time(self, now: Duration) -> List<SlotId> {
-  List.filled_by(@slots.size, index => SlotId(index)).filter(slot => @is_out_of_time(slot, now))
-}
-
-// Gives up on the checkers that were out of time at `now`. Replies up to then must have been heard.
-// `hung_up` has those that have closed both their input and their output.
-pub fn Dispatcher.enforce_limits(edit self, now: Duration, hung_up: [SlotId]) {
-  claim every goal: GoalId { @follows_timeouts(old self, goal, now, hung_up) }
-  claim every slot in @slots { slot.is_in_time(@policy, now) }
-
-  for index in 0..@slots.size {
-    // The slots so far are in time, and the rest are untouched.
-    invariant every done in 0..index { @slots[done].is_in_time(@policy, now) }
-    invariant every later in index..@slots.size { @slots[later] == (old @slots)[later] }
-    invariant every goal: GoalId { @follows_timeouts(old self, goal, now, hung_up) }
-
-    slot = SlotId(index)
-    if not @is_out_of_time(slot, now) { continue }
-    has_verdict = @slots[slot] is :running(checker) and not checker.session.is_fresh
-    @kill(slot, if has_verdict and hung_up.has(slot) { hang_up } else { :timed_out }, now)
-  }
-}
-
-fn Dispatcher.is_out_of_time(self, slot: SlotId, now: Duration) -> Bool {
-  @deadline(slot) is some(deadline) and now >= deadline
-}
-
-fn Dispatcher.deadline(self, slot: SlotId) -> Duration? {
-  :running(checker) = @slots[slot] else return none
-  request = try checker.session.pending
-  checker.sent_at + if request is :attempt(_) { @policy.goal_timeout } else { @policy.load_timeout }
-}
-
-// An idle checker sticks to its destination while goals wait there, and otherwise stops where it
-// is.
-fn Dispatcher.keep_course(edit self, slot: SlotId, now: Duration) {
-  :running(checker) = edit @slots[slot] else return
-  if checker.session.pending is not none { return }
-  reserved: List<Request> = if checker.session.is_fresh { [] } else { @last_tries.keys() }
-  if @backlog.at(checker.destination).first_own_goal(reserved) is some(goal) {
-    @step_toward(slot, goal, now)
-  } else {
-    top = checker.session.held.last() else panic("an idle checker holds at least the root")
-    checker.destination = top
-    checker.just_loaded = none
-  }
-}
-
-fn Dispatcher.best_move(self, now: Duration) -> (SlotId, GoalId)? {
-  barred = @load_faults.keys().filter(context => @is_out_of_retries(context))
-
-  // A context's last try has to wait until its rivals are gone.
-  if @slots.any(
-    slot => slot is :dying(_) and barred.any(context => slot.takes_up(context, @goals))
-  ) {
-    return none
-  }
-
-  var candidates = List<SlotId>(), positions = List<Position>()
-  for slot: SlotId, state in @slots {
-    positions.push(match state {
-      :dying(_) => continue
-      :vacant => Position { held: [], destination: none }
-      :running(checker) => Position {
-        held: checker.session.held,
-        destination: checker.destination,
-        request: checker.session.pending,
-        elapsed: now - checker.asked_at,
-      }
-    })
-
-    candidates.push(slot)
-  }
-
-  situation = Situation {
-    goals: @goals,
-    backlog: @backlog,
-    timings: @timings,
-    positions,
-    barred,
-    reserved: @last_tries.keys(),
-    reload_weight: @policy.reload_weight,
-  }
-
-  chosen = try situation.best_assignment()
-  (candidates[chosen.position], chosen.goal)
-}
-
-// A goal keeps waiting until it's tried, so another checker may get to it first.
-fn Dispatcher.step_toward(edit self, slot: SlotId, goal: GoalId, now: Duration) {
-  claim @only_begins_goals(old self)
-
-  // The request on record is the one that goes to this checker.
-  claim @slots[slot] is :running(asked)
-    and asked.session.pending is some(sent)
-    and @orders.last()
-      == :send(slot, protocol.request_line(asked.session.last_number, sent, @goals))
-
-  destination = @goals.goals[goal].context
-  if @slots[slot] is :vacant {
-    @slots[slot] =
-      :running(Checker { session: Session.new(), destination, asked_at: now, sent_at: now })
-    @orders.push(:start(slot))
-  }
-
-  :running(checker) = edit @slots[slot] else panic("a dying checker isn't given work")
-  checker.destination = destination
-  checker.asked_at = now
-  checker.sent_at = now
-  checker.just_loaded = none
-  @orders.push(:send(slot, checker.session.step_toward(goal, @goals)))
-  request = checker.session.pending else panic("a step makes a request")
-  match request {
-    :load(context) => @note_load(slot, context)
-    :retract => @effort.retracts += 1
-    :attempt(_) => {
-      @ledger.begin(goal)
-      @backlog.remove(goal, @goals)
-      _ = @last_tries.swap_remove(request)
-    }
-  }
-}
-
-fn Dispatcher.note_load(edit self, slot: SlotId, context: ContextId) {
-  if context == root { @effort.starts += 1 } else { @effort.loads += 1 }
-  had_rival = @slots.count(other => other.takes_up(context, @goals)) > 1
-  :running(checker) = edit @slots[slot] else panic("only a running checker loads")
-  checker.had_rival = had_rival
-}
-
 // A goal that repeats an assumption waits until a checker has accepted all of its assumptions,
 // since a rejection of any would block it. It's settled before that checker could be sent it.
 fn prove_repeats(accepted: ContextId, edit outcomes: Ledger, edit waiting: Backlog, goals: Tree) {
@@ -460,104 +254,6 @@ fn prove_repeats(accepted: ContextId, edit outcomes: Ledger, edit waiting: Backl
 }
 
 fn stray(line: Str) -> Fault { :off_protocol(excerpt(printf.replace_control_chars(line))) }
-
-fn Dispatcher.kill(edit self, slot: SlotId, fault: Fault, now: Duration) {
-  claim @orders == old @orders + [:kill(slot)]
-
-  @orders.push(:kill(slot))
-  @recover(slot, fault, now)
-}
-
-// Blames a checker's loss on what it was doing. Its replacement is routed like any new checker,
-// which rebuilds as much of the context as the remaining goals need.
-fn Dispatcher.recover(edit self, slot: SlotId, fault: Fault, now: Duration) {
-  claim @slots[slot] is :dying(_) and @slots == (old @slots).with_item_at(Int(slot), @slots[slot])
-  claim @follows_loss(old self, (old @slots)[Int(slot)], fault)
-
-  // A goal is retried as often as the policy allows, unless it timed out.
-  claim if (old @slots)[Int(slot)].suspect() is some(:attempt(goal)) {
-    earlier = (old @goal_faults).get(goal) else 0
-    @goal_faults.get(goal) == earlier + 1
-      and (@state(goal) == :waiting) == (fault is not :timed_out and earlier < @policy.retries)
-  }
-
-  :running(lost) = copy @slots[slot] else panic("only a running checker is lost")
-  @slots[slot] = :dying(lost.reach())
-  @effort.losses += 1
-  match lost.session.pending {
-    some(:attempt(goal)) => {
-      @goal_faults.get_or_insert(goal, 0) += 1
-      if fault is :timed_out or @goal_faults[goal] > @policy.retries {
-        @ledger.settle(goal, :fault(fault))
-      } else {
-        @ledger.put_back(goal)
-        @backlog.add(goal, @goals)
-        if @goal_faults[goal] == @policy.retries {
-          @last_tries[:attempt(goal)] = LastTry(slot, now)
-        }
-      }
-    }
-    some(:load(context)) => {
-      @blame_load(context, fault, lost)
-      @note_failed_load(slot, context, fault, now)
-    }
-    some(:retract) => {}
-
-    // If this were nobody's fault, a checker that always dies just after an `ok` would be replaced
-    // forever.
-    none => if lost.just_loaded is some(loaded) {
-      @load_faults.get_or_insert(loaded.context, 0) += loaded.earlier_faults
-      @blame_load(loaded.context, fault, lost)
-      @note_failed_load(slot, loaded.context, fault, now)
-    }
-  }
-
-  @time_loss(lost, fault, now)
-}
-
-fn Dispatcher.time_loss(edit self, lost: Checker, fault: Fault, now: Duration) {
-  request = lost.session.pending
-  took = if request is none { 0s } else { now - lost.asked_at }
-  needed = lost.session.held.filter(context => @backlog.at(context).goal_count > 0)
-  is_spent = not lost.session.is_fresh and fault is not :timed_out
-  @timings.record_loss(request, took, needed, is_spent, @goals)
-}
-
-fn Dispatcher.blame_load(edit self, context: ContextId, fault: Fault, lost: Checker) {
-  // Goals are given up on just when the retries are spent, the last try can't have failed for want
-  // of what a rival had or because of an earlier verdict, and no other checker could take them.
-  claim if ((old @load_faults).get(context) else 0) >= @policy.retries
-      and not lost.had_rival
-      and (lost.session.is_fresh or fault is :timed_out or @policy.retries == 0)
-      and not (old self).is_held_or_loading(context) {
-    @blocks_only(old self, context, :fault(fault))
-  } else {
-    @ledger == old @ledger
-  }
-
-  @load_faults.get_or_insert(context, 0) += 1
-  may_be_spent = not lost.session.is_fresh and fault is not :timed_out and @policy.retries > 0
-  if lost.had_rival or may_be_spent { return }
-  if @is_out_of_retries(context) and not @is_held_or_loading(context) {
-    @block(context, :fault(fault))
-  }
-}
-
-fn Dispatcher.is_out_of_retries(self, context: ContextId) -> Bool {
-  @load_faults.get(context) is some(faults) and faults > @policy.retries
-}
-
-fn Dispatcher.is_held_or_loading(self, context: ContextId) -> Bool {
-  // A checker that's trying a goal beneath the context is sure to count.
-  claim result or every goal: GoalId, _ in @goals.goals {
-    if @state(goal) is some(:running) { not @goals.needs(goal).has(context) }
-  }
-
-  @slots.any(slot => {
-    slot is :running(checker)
-      and (checker.session.held.has(context) or checker.session.pending == :load(context))
-  })
-}
 
 fn Dispatcher.block(edit self, context: ContextId, obstacle: Obstacle) {
   claim @blocks_only(old self, context, obstacle)

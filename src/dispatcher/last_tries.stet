@@ -106,8 +106,3 @@ fn Dispatcher.end_standstill(edit self, now: Duration) {
     @orders.push(:dismiss(SlotId(index)))
   }
 }
-
-// Whether the slot can be given a request.
-fn Slot.is_free(self) -> Bool {
-  self is :vacant or (self is :running(checker) and checker.session.pending is none)
-}

@@ -1,0 +1,100 @@
+// What becomes of the work when a checker crashes, times out or breaks the protocol.
+part of dispatcher
+
+fn Dispatcher.kill(edit self, slot: SlotId, fault: Fault, now: Duration) {
+  claim @orders == old @orders + [:kill(slot)]
+
+  @orders.push(:kill(slot))
+  @recover(slot, fault, now)
+}
+
+// Blames a checker's loss on what it was doing. Its replacement is routed like any new checker,
+// which rebuilds as much of the context as the remaining goals need.
+fn Dispatcher.recover(edit self, slot: SlotId, fault: Fault, now: Duration) {
+  claim @slots[slot] is :dying(_) and @slots == (old @slots).with_item_at(Int(slot), @slots[slot])
+  claim @follows_loss(old self, (old @slots)[Int(slot)], fault)
+
+  // A goal is retried as often as the policy allows, unless it timed out.
+  claim if (old @slots)[Int(slot)].suspect() is some(:attempt(goal)) {
+    earlier = (old @goal_faults).get(goal) else 0
+    @goal_faults.get(goal) == earlier + 1
+      and (@state(goal) == :waiting) == (fault is not :timed_out and earlier < @policy.retries)
+  }
+
+  :running(lost) = copy @slots[slot] else panic("only a running checker is lost")
+  @slots[slot] = :dying(lost.reach())
+  @effort.losses += 1
+  match lost.session.pending {
+    some(:attempt(goal)) => {
+      @goal_faults.get_or_insert(goal, 0) += 1
+      if fault is :timed_out or @goal_faults[goal] > @policy.retries {
+        @ledger.settle(goal, :fault(fault))
+      } else {
+        @ledger.put_back(goal)
+        @backlog.add(goal, @goals)
+        if @goal_faults[goal] == @policy.retries {
+          @last_tries[:attempt(goal)] = LastTry(slot, now)
+        }
+      }
+    }
+    some(:load(context)) => {
+      @blame_load(context, fault, lost)
+      @note_failed_load(slot, context, fault, now)
+    }
+    some(:retract) => {}
+
+    // If this were nobody's fault, a checker that always dies just after an `ok` would be replaced
+    // forever.
+    none => if lost.just_loaded is some(loaded) {
+      @load_faults.get_or_insert(loaded.context, 0) += loaded.earlier_faults
+      @blame_load(loaded.context, fault, lost)
+      @note_failed_load(slot, loaded.context, fault, now)
+    }
+  }
+
+  @time_loss(lost, fault, now)
+}
+
+fn Dispatcher.time_loss(edit self, lost: Checker, fault: Fault, now: Duration) {
+  request = lost.session.pending
+  took = if request is none { 0s } else { now - lost.asked_at }
+  needed = lost.session.held.filter(context => @backlog.at(context).goal_count > 0)
+  is_spent = not lost.session.is_fresh and fault is not :timed_out
+  @timings.record_loss(request, took, needed, is_spent, @goals)
+}
+
+fn Dispatcher.blame_load(edit self, context: ContextId, fault: Fault, lost: Checker) {
+  // Goals are given up on just when the retries are spent, the last try can't have failed for want
+  // of what a rival had or because of an earlier verdict, and no other checker could take them.
+  claim if ((old @load_faults).get(context) else 0) >= @policy.retries
+      and not lost.had_rival
+      and (lost.session.is_fresh or fault is :timed_out or @policy.retries == 0)
+      and not (old self).is_held_or_loading(context) {
+    @blocks_only(old self, context, :fault(fault))
+  } else {
+    @ledger == old @ledger
+  }
+
+  @load_faults.get_or_insert(context, 0) += 1
+  may_be_spent = not lost.session.is_fresh and fault is not :timed_out and @policy.retries > 0
+  if lost.had_rival or may_be_spent { return }
+  if @is_out_of_retries(context) and not @is_held_or_loading(context) {
+    @block(context, :fault(fault))
+  }
+}
+
+fn Dispatcher.is_out_of_retries(self, context: ContextId) -> Bool {
+  @load_faults.get(context) is some(faults) and faults > @policy.retries
+}
+
+fn Dispatcher.is_held_or_loading(self, context: ContextId) -> Bool {
+  // A checker that's trying a goal beneath the context is sure to count.
+  claim result or every goal: GoalId, _ in @goals.goals {
+    if @state(goal) is some(:running) { not @goals.needs(goal).has(context) }
+  }
+
+  @slots.any(slot => {
+    slot is :running(checker)
+      and (checker.session.held.has(context) or checker.session.pending == :load(context))
+  })
+}
