@@ -14,25 +14,6 @@ fn LastTry.new(slot: SlotId, now: Duration) -> LastTry {
   LastTry { approach: :assigned(slot), crashed_at: now }
 }
 
-// Ends any approach that the lost checker was making, and reserves the load if it has one try left.
-fn Dispatcher.note_failed_load(
-  edit self,
-  slot: SlotId,
-  context: ContextId,
-  fault: Fault,
-  now: Duration,
-) {
-  for _, edit last_try in @last_tries {
-    if last_try.approach == :assigned(slot) { last_try.approach = :failed_at(context) }
-  }
-
-  // Every start is fresh, and no goal is blocked while another checker has the context.
-  if fault is :timed_out or context == root or @is_held_or_loading(context) { return }
-  if @load_faults.get(context) is some(faults) and faults >= @policy.retries > 0 {
-    _ = @last_tries.get_or_insert(:load(context), LastTry(slot, now))
-  }
-}
-
 // A waiting goal that needs `request`.
 fn goal_needing(request: Request, outcomes: Ledger, backlog: Backlog) -> GoalId? {
   match request {

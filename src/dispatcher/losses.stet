@@ -37,33 +37,38 @@ fn Dispatcher.recover(edit self, slot: SlotId, fault: Fault, now: Duration) {
         }
       }
     }
-    some(:load(context)) => {
-      @blame_load(context, fault, lost)
-      @note_failed_load(slot, context, fault, now)
-    }
+    some(:load(context)) => @blame_load(context, slot, lost, fault, now)
     some(:retract) => {}
 
     // If this were nobody's fault, a checker that always dies just after an `ok` would be replaced
     // forever.
     none => if lost.just_loaded is some(loaded) {
       @load_faults.get_or_insert(loaded.context, 0) += loaded.earlier_faults
-      @blame_load(loaded.context, fault, lost)
-      @note_failed_load(slot, loaded.context, fault, now)
+      @blame_load(loaded.context, slot, lost, fault, now)
     }
   }
 
-  @time_loss(lost, fault, now)
-}
-
-fn Dispatcher.time_loss(edit self, lost: Checker, fault: Fault, now: Duration) {
+  // Routing has to know what losses cost, or it would leave all such work to one slot.
   request = lost.session.pending
   took = if request is none { 0s } else { now - lost.asked_at }
   needed = lost.session.held.filter(context => @backlog.at(context).goal_count > 0)
-  is_spent = not lost.session.is_fresh and fault is not :timed_out
-  @timings.record_loss(request, took, needed, is_spent, @goals)
+  @timings.record_loss(request, took, needed, lost.may_be_spent(fault), @goals)
 }
 
-fn Dispatcher.blame_load(edit self, context: ContextId, fault: Fault, lost: Checker) {
+// Whether the checker may just have exited after its latest verdict, whatever it was asked next.
+fn Checker.may_be_spent(self, fault: Fault) -> Bool {
+  not @session.is_fresh and fault is not :timed_out
+}
+
+// Counts a failure to load `context`. That may reserve its last try, or block the goals beneath it.
+fn Dispatcher.blame_load(
+  edit self,
+  context: ContextId,
+  slot: SlotId,
+  lost: Checker,
+  fault: Fault,
+  now: Duration,
+) {
   // Goals are given up on just when the retries are spent, the last try can't have failed for want
   // of what a rival had or because of an earlier verdict, and no other checker could take them.
   claim if ((old @load_faults).get(context) else 0) >= @policy.retries
@@ -76,10 +81,20 @@ fn Dispatcher.blame_load(edit self, context: ContextId, fault: Fault, lost: Chec
   }
 
   @load_faults.get_or_insert(context, 0) += 1
-  may_be_spent = not lost.session.is_fresh and fault is not :timed_out and @policy.retries > 0
-  if lost.had_rival or may_be_spent { return }
-  if @is_out_of_retries(context) and not @is_held_or_loading(context) {
-    @block(context, :fault(fault))
+  for _, edit last_try in @last_tries {
+    if last_try.approach == :assigned(slot) { last_try.approach = :failed_at(context) }
+  }
+
+  // Another checker can still take the goals, so nothing is blocked or reserved.
+  if @is_held_or_loading(context) { return }
+
+  is_excused = lost.had_rival or (lost.may_be_spent(fault) and @policy.retries > 0)
+  if @is_out_of_retries(context) and not is_excused { return @block(context, :fault(fault)) }
+
+  // Only a crash calls for a fresh checker, and every start has one.
+  if fault is :timed_out or context == root { return }
+  if @load_faults[context] >= @policy.retries > 0 {
+    _ = @last_tries.get_or_insert(:load(context), LastTry(slot, now))
   }
 }
 
