@@ -9,6 +9,7 @@ import printf
 import ./backlog { Backlog }
 import ./findings { Finding }
 import ./ledger { Fault, Ledger, Obstacle, Outcome, State, excerpt }
+import ./load_history { LoadHistory }
 import ./protocol { Reply, Request }
 import ./routing { Position, ReloadWeight, Situation }
 import ./session { Session }
@@ -46,8 +47,7 @@ pub type Dispatcher {
   slots: List<Slot>,
   orders: List<Order> = [],
   goal_faults: Map<GoalId, Int> = Map(),
-  load_faults: Map<ContextId, Int> = Map(),     // since the context last loaded
-  loaded_at: Map<ContextId, Duration> = Map(),  // when that was
+  load_history: LoadHistory = LoadHistory.new(),
   last_tries: Map<Request, LastTry> = Map(),
 }
   claim @ledger.states.size == @goals.goals.size
@@ -66,7 +66,7 @@ pub type Dispatcher {
 
   claim every slot in @slots {
     if slot is :running(checker) and checker.just_loaded is some(loaded) {
-      checker.session.pending is none and checker.session.held.last() == loaded.context
+      checker.session.pending is none and checker.session.held.last() == loaded
     }
   }
 
@@ -193,9 +193,8 @@ pub fn Dispatcher.hear(edit self, slot: SlotId, line: Str, now: Duration) {
   took = now - checker.asked_at
   match checker.session.hear(reply) {
     :loaded(context) => {
-      earlier_faults = @load_faults.swap_remove(context) else 0
-      checker.just_loaded = Loaded { context, earlier_faults }
-      @loaded_at[context] = now
+      checker.just_loaded = context
+      @load_history.note_ok(context, slot, now)
       _ = @last_tries.swap_remove(request)
       prove_repeats(context, edit @ledger, edit @backlog, @goals)
     }
@@ -276,5 +275,5 @@ fn Dispatcher.block(edit self, context: ContextId, obstacle: Obstacle) {
 
   prove every at in 0..indexed.size { indexed[at] == @ledger.state(GoalId(at)) }
   prove indexed == @ledger.states
-  _ = @load_faults.swap_remove(context)
+  @load_history.clear_faults(context)
 }

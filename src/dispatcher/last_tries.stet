@@ -73,7 +73,7 @@ fn Dispatcher.end_standstill(edit self, now: Duration) {
   for entry in @last_tries.entry_list() {
     :failed_at(context) = entry.value.approach else continue
     if not @is_out_of_retries(context) { continue }
-    if @loaded_at.get(context) is some(time) and time >= entry.value.crashed_at { continue }
+    if @load_history.has_loaded_since(context, entry.value.crashed_at) { continue }
     holder = @slots.find_where(
       slot => slot is :running(checker) and checker.session.held.has(context)
     ) else continue

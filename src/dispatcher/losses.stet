@@ -42,9 +42,9 @@ fn Dispatcher.recover(edit self, slot: SlotId, fault: Fault, now: Duration) {
 
     // If this were nobody's fault, a checker that always dies just after an `ok` would be replaced
     // forever.
-    none => if lost.just_loaded is some(loaded) {
-      @load_faults.get_or_insert(loaded.context, 0) += loaded.earlier_faults
-      @blame_load(loaded.context, slot, lost, fault, now)
+    none => if lost.just_loaded is some(context) {
+      @load_history.take_back_ok(context, slot)
+      @blame_load(context, slot, lost, fault, now)
     }
   }
 
@@ -71,7 +71,7 @@ fn Dispatcher.blame_load(
 ) {
   // Goals are given up on just when the retries are spent, the last try can't have failed for want
   // of what a rival had or because of an earlier verdict, and no other checker could take them.
-  claim if ((old @load_faults).get(context) else 0) >= @policy.retries
+  claim if (old @load_history).faults(context) >= @policy.retries
       and not lost.had_rival
       and (lost.session.is_fresh or fault is :timed_out or @policy.retries == 0)
       and not (old self).is_held_or_loading(context) {
@@ -80,7 +80,7 @@ fn Dispatcher.blame_load(
     @ledger == old @ledger
   }
 
-  @load_faults.get_or_insert(context, 0) += 1
+  @load_history.note_fault(context)
   for _, edit last_try in @last_tries {
     if last_try.approach == :assigned(slot) { last_try.approach = :failed_at(context) }
   }
@@ -93,13 +93,13 @@ fn Dispatcher.blame_load(
 
   // Only a crash calls for a fresh checker, and every start has one.
   if fault is :timed_out or context == root { return }
-  if @load_faults[context] >= @policy.retries > 0 {
+  if @load_history.faults(context) >= @policy.retries > 0 {
     _ = @last_tries.get_or_insert(:load(context), LastTry(slot, now))
   }
 }
 
 fn Dispatcher.is_out_of_retries(self, context: ContextId) -> Bool {
-  @load_faults.get(context) is some(faults) and faults > @policy.retries
+  @load_history.faults(context) > @policy.retries
 }
 
 fn Dispatcher.is_held_or_loading(self, context: ContextId) -> Bool {

@@ -34,7 +34,7 @@ fn Dispatcher.keep_course(edit self, slot: SlotId, now: Duration) {
 }
 
 fn Dispatcher.best_move(self, now: Duration) -> (SlotId, GoalId)? {
-  barred = @load_faults.keys().filter(context => @is_out_of_retries(context))
+  barred = @load_history.failing_more_than(@policy.retries)
 
   // A context's last try has to wait until its rivals are gone.
   if @slots.any(

@@ -1,16 +1,13 @@
 // What the dispatcher knows of each checker, and of the slot that it runs in.
 part of dispatcher
 
-// A load that was acknowledged, and how often in a row it had failed until then.
-type Loaded { context: ContextId, earlier_faults: Int }
-
 type Checker {
   session: Session,
   destination: ContextId,
   asked_at: Duration,
-  sent_at: Duration,            // when the request had been written, which starts its time limit
-  just_loaded: Loaded? = none,  // from the reply until the next plan
-  had_rival: Bool = false,      // whether another process had the context when its last load began
+  sent_at: Duration,  // when the request had been written, which starts its time limit
+  just_loaded: ContextId? = none,  // from the reply until the next plan
+  had_rival: Bool = false,  // whether another process had the context when its last load began
 }
 
 // A slot is dying from a kill or a dismissal until the process is gone. Whatever it prints then is

@@ -34,7 +34,7 @@ spec fn Dispatcher.is_waiting_beneath(self, goal: GoalId, context: ContextId) ->
 // The request that this checker's loss would be put down to.
 spec fn Slot.suspect(self) -> Request? {
   :running(checker) = self else return none
-  if checker.just_loaded is some(loaded) { :load(loaded.context) } else { checker.session.pending }
+  if checker.just_loaded is some(loaded) { :load(loaded) } else { checker.session.pending }
 }
 
 // With retries allowed, the crash of a checker that has given a verdict blocks no goal.
