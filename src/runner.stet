@@ -21,7 +21,15 @@ const max_line_bytes = 1 << 20
 // A wait of no time at all can't be relied on to serve the pipes.
 const shortest_wait = 1ms
 
-type Processes { running: Children<SlotId>, splitters: Map<SlotId, Splitter> = Map() }
+type Processes {
+  running: Children<SlotId>,
+  began: MonotonicTime,
+  used_slots: Set<SlotId> = Set(),  // all that have had a checker, whether or not it's still there
+  splitters: Map<SlotId, Splitter> = Map(),
+}
+
+// The time since the run began.
+fn Processes.now(self) -> Duration { Clock.monotonic() - @began }
 
 // Gives every goal an outcome, even if the task is canceled, and leaves no process behind. It calls
 // `on_progress` whenever there may be new outcomes. That shouldn't wait, since nobody serves the
@@ -29,30 +37,28 @@ type Processes { running: Children<SlotId>, splitters: Map<SlotId, Splitter> = M
 pub fn run(edit state: Dispatcher, checker: Command, on_progress: fn(Dispatcher)) {
   claim state.ledger.states.all(goal => goal is :settled(_))
 
-  var processes = Processes { running: Children<SlotId>.new(system.no_limit) }
-  began = Clock.monotonic()
+  var processes = Processes {
+    running: Children<SlotId>.new(system.no_limit),
+    began: Clock.monotonic(),
+  }
+
   while not tasks.is_canceled() {
-    orders = state.plan(Clock.monotonic() - began)
+    orders = state.plan(processes.now())
     for order in orders { processes.carry_out(order, checker) }
     on_progress(state)
     if state.is_finished() { return processes.dismiss_all() }
 
     // This program can be held up anywhere, as by Ctrl-Z, and that's no fault of a checker's. So a
     // request's time starts once it's written, and its reply is looked for once its time is up.
-    patience = state.patience(Clock.monotonic() - began)
+    patience = state.patience(processes.now())
     processes.serve_pipes(if orders.is_empty() { patience } else { shortest_wait })
-    woke_at = Clock.monotonic() - began
+    woke_at = processes.now()
     for order in orders {
       if order is :send(slot, _) { state.note_sent(slot, woke_at) }
     }
 
     _ = processes.pass_on_events(edit state, woke_at)
-    if state.patience(woke_at) == 0s {
-      processes.catch_up(edit state, began)
-      processes.collect_exited(edit state, woke_at, began)
-      hung_up = state.out_of_time(woke_at).filter(slot => processes.has_hung_up(slot))
-      state.enforce_limits(woke_at, hung_up)
-    }
+    if state.patience(woke_at) == 0s { processes.handle_time_limits(edit state, woke_at) }
   }
 
   processes.running.stop_all()
@@ -76,9 +82,11 @@ fn Processes.carry_out(edit self, order: Order, checker: Command) {
         panic("a slot isn't reused until its process is gone")
       }
 
+      _ = @used_slots.add(slot)
       @splitters[slot] = Splitter.new(max_line_bytes)
     }
-    // A checker that has closed its input will exit or time out, and is dealt with then.
+    // A checker that has closed its input never gets the line. It's dealt with when it exits, or
+    // else by `handle_time_limits`, which may find that it has hung up.
     :send(slot, line) => _ = @running.send(slot, line)
     :kill(slot) => @running.stop(slot)
     :dismiss(slot) => @dismiss(slot)
@@ -108,33 +116,46 @@ fn Processes.pass_on_events(edit self, edit state: Dispatcher, now: Duration) ->
   has_events
 }
 
+// Decides what has become of each checker whose time limit had ended by `now`. The first of these
+// that fits applies. It matters because a goal is retried after an exit, but not after a timeout.
+//
+// 1. Its reply is waiting. That counts, since it may be this program that's late.
+// 2. It has exited, even if something that it started is still running. That's an exit.
+// 3. It has given a verdict, and has hung up by closing both its pipes. That's an exit too.
+// 4. It has timed out.
+fn Processes.handle_time_limits(edit self, edit state: Dispatcher, now: Duration) {
+  @catch_up(edit state)
+  late = state.out_of_time(now)
+  @collect_exits(late.filter(slot => @has_exited(slot)), edit state)
+
+  // The dispatcher knows who has given a verdict, so it tells the last two cases apart.
+  state.enforce_limits(now, hung_up: late.filter(slot => @has_hung_up(slot)))
+}
+
 // Passes on what every checker has said so far. A wait may read only some of the pipes that are
 // ready, so it takes up to one for each.
-fn Processes.catch_up(edit self, edit state: Dispatcher, began: MonotonicTime) {
-  for _ in 0..@splitters.size {
+fn Processes.catch_up(edit self, edit state: Dispatcher) {
+  for _ in 0..@used_slots.size {
     @serve_pipes(shortest_wait)
-    if not @pass_on_events(edit state, Clock.monotonic() - began) { return }
+    if not @pass_on_events(edit state, @now()) { return }
   }
 }
 
-// An exit isn't reported until all that the checker started is gone too. So that it isn't taken for
-// a timeout at `now`, this kills what's left and passes the exit on.
-fn Processes.collect_exited(
-  edit self,
-  edit state: Dispatcher,
-  now: Duration,
-  began: MonotonicTime,
-) {
-  exited = state.out_of_time(now).filter(slot => @has_exited(slot))
+// An exit isn't reported until all that the checker started is gone too. So this kills what's left,
+// and waits to pass the exits on.
+fn Processes.collect_exits(edit self, exited: [SlotId], edit state: Dispatcher) {
   for slot in exited { @running.stop(slot) }
   while exited.any(slot => @running.has(slot)) and not tasks.is_canceled() {
     @serve_pipes(forever)
-    _ = @pass_on_events(edit state, Clock.monotonic() - began)
+    _ = @pass_on_events(edit state, @now())
   }
 }
 
+// Whether the checker's own process has ended, whatever it has left running.
 fn Processes.has_exited(self, slot: SlotId) -> Bool {
   child = @running.child(slot) else return true
+
+  // A child that's known to be gone has a pid of 0, which the system can't be asked about.
   pid = Exec.pid(child)
   pid == 0 or Machine.process(pid) is :failed(:missing)
 }
@@ -154,7 +175,7 @@ fn Processes.dismiss(edit self, slot: SlotId) {
 }
 
 fn Processes.dismiss_all(edit self) {
-  for slot in @splitters.keys() { @dismiss(slot) }
+  for slot in @used_slots.keys() { @dismiss(slot) }
   while not @running.is_empty() and not tasks.is_canceled() {
     @running.wait()
     while @running.next() is not none {}

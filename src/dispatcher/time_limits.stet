@@ -1,4 +1,5 @@
-// When each request's time runs out, and what then becomes of its checker.
+// When each request's time runs out, and what then becomes of its checker. The whole rule for
+// telling a timeout from an exit is at `Processes.handle_time_limits`, in runner.stet.
 part of dispatcher
 
 // How often an idle checker reconsiders, since the others' requests become overdue as time passes.
@@ -29,13 +30,13 @@ pub fn Dispatcher.patience(self, now: Duration) -> Duration {
   max(patience, 0s)
 }
 
-// The checkers that `enforce_limits` would give up on.
+// The checkers that owe a reply whose time limit had ended by `now`.
 pub fn Dispatcher.out_of_time(self, now: Duration) -> List<SlotId> {
   List.filled_by(@slots.size, index => SlotId(index)).filter(slot => @is_out_of_time(slot, now))
 }
 
-// Gives up on the checkers that were out of time at `now`. Replies up to then must have been heard.
-// `hung_up` has those that have closed both their input and their output.
+// Gives up on the checkers that are still out of time, once the replies and exits up to `now` have
+// been passed on. `hung_up` has those that have closed both their input and their output.
 pub fn Dispatcher.enforce_limits(edit self, now: Duration, hung_up: [SlotId]) {
   claim every goal: GoalId { @follows_timeouts(old self, goal, now, hung_up) }
   claim every slot in @slots { slot.is_in_time(@policy, now) }
