@@ -39,12 +39,26 @@ fn History.latest(self, count: Size) -> Duration? {
   total - (@totals[..@totals.size - count].last() else 0s)
 }
 
+// What has been timed at one context and beneath it. The cost of a lost checker is put with the
+// work that helpers could share, and never with a load that each of them would have to repeat.
 type Samples {
   own_loads: Mean = Mean {},
-  loads_beneath: Mean = Mean {},
-  steps_beneath: Mean = Mean {},  // the loads further down this context's chain
-  sides_beneath: Mean = Mean {},  // all the other loads beneath
+
+  // The loads further down this context's chain.
+  steps_beneath: Mean = Mean {},
+
+  // All the other loads beneath, and the cost of each lost checker that isn't put down to a goal.
+  sides_beneath: Mean = Mean {},
+
+  // Each try of a goal, with the cost of a checker that was lost on it or was spent after it.
   goals_beneath: History = History {},
+}
+
+fn Samples.loads_beneath(self) -> Mean {
+  Mean {
+    total: @steps_beneath.total + @sides_beneath.total,
+    count: @steps_beneath.count + @sides_beneath.count,
+  }
 }
 
 pub type Timings {
@@ -90,7 +104,6 @@ pub fn Timings.record_loss(
     if is_spent {
       samples.goals_beneath.prolong_latest(cost)
     } else {
-      samples.loads_beneath.add(cost)
       samples.sides_beneath.add(cost)
     }
   }
@@ -101,7 +114,6 @@ fn Timings.record_above(edit self, loaded: ContextId, took: Duration, goals: Tre
   chain_top = path.size - 1 - @links[loaded].above
   for depth, context in path[..path.size - 1] {
     edit samples = @samples[context]
-    samples.loads_beneath.add(took)
     if depth >= chain_top {
       samples.steps_beneath.add(took)
     } else {
@@ -140,8 +152,8 @@ pub fn Timings.next_goals(self, beneath: ContextId, count: Size) -> Duration {
 }
 
 pub fn Timings.typical_load(self, beneath: ContextId) -> Duration {
-  @samples[beneath].loads_beneath.value()
-    else @samples[root].loads_beneath.value()
+  @samples[beneath].loads_beneath().value()
+    else @samples[root].loads_beneath().value()
     else guessed_load
 }
 
@@ -168,7 +180,11 @@ fn Timings.mean_along_chain(
 ) -> Duration? {
   chain = goals.path(context).last_items(@links[context].above + 1)
   halfway = chain.size / 2
+
+  // The halfway point has usually been timed. Trying it first saves a search for each of the
+  // thousands of openings that a deep chain has at every decision.
   if pick(@samples[chain[halfway]]).value() is some(mean) { return mean }
+
   upper_half = chain[..halfway]
   timed = upper_half.partition_point(step => pick(@samples[step]).count > 0)
   pick(@samples[try upper_half[..timed].last()]).value()
