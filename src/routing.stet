@@ -62,8 +62,8 @@ type Opening {
 // What a helper would share if it stayed with a crowd until all the goals beneath were done.
 type Partnership {
   partners: Size,
-  wait: Duration,       // until the last of those goals begins, leaving out their chain's steps
-  reloading: Duration,  // those steps, all of which the helper may have to repeat
+  wait: Duration,   // until the last of those goals begins, leaving out their chain's steps
+  steps: Duration,  // those steps, all of which the helper may have to repeat
 }
 
 // What it takes to reach an opening. Less is better, and reloading matters most.
@@ -113,7 +113,7 @@ fn Situation.is_worthwhile(self, opening: Opening, price: Price) -> Bool {
   partnership = opening.partnership else return false
   if @reload_weight > 0 and not @timings.has_timed_goal() { return false }
   saved = (partnership.wait - travel) / (partnership.partners + 1)
-  saved > (travel + partnership.reloading) * @reload_weight
+  saved > (travel + partnership.steps) * @reload_weight
 }
 
 // A request that's overdue is expected to take as long again as it has overrun. So the goals behind
@@ -201,7 +201,7 @@ fn Situation.empty_crowds(self) -> Crowds {
   crowds
 }
 
-fn Situation.openings(self, crowds: Map<ContextId, Crowd>) -> List<Opening> {
+fn Situation.openings(self, crowds: Crowds) -> List<Opening> {
   busy_count = @positions.count(position => position.request is not none)
   var openings = List<Opening>()
   for context, crowd in crowds {
@@ -212,21 +212,27 @@ fn Situation.openings(self, crowds: Map<ContextId, Crowd>) -> List<Opening> {
     }
 
     if branch.open_children.size() == crowd.open_children { continue }
-    for child in branch.open_children.iter() {
-      if crowds.has(child) { continue }
-      goal = @backlog.first_goal(child, @reserved) else continue
-      openings.push(Opening {
-        context,
-        goal,
-        wait: @branch_wait(context, crowd, child),
-        partnership: @partnership(context, crowd, busy_count),
-      })
-
-      break
-    }
+    (child, goal) = @first_untouched(context, crowds) else continue
+    openings.push(Opening {
+      context,
+      goal,
+      wait: @branch_wait(context, crowd, child),
+      partnership: @partnership(context, crowd, busy_count),
+    })
   }
 
   openings
+}
+
+// The first child that nobody occupies and that has a goal to head for, with that goal. It stands
+// for all such children, since they have the same price and there may be thousands.
+fn Situation.first_untouched(self, parent: ContextId, crowds: Crowds) -> (ContextId, GoalId)? {
+  for child in @backlog.at(parent).open_children.iter() {
+    if crowds.has(child) { continue }
+    if @backlog.first_goal(child, @reserved) is some(goal) { return (child, goal) }
+  }
+
+  none
 }
 
 // How long the last of a context's own goals waits to begin, if its crowd gets no help. Residents
@@ -260,7 +266,7 @@ fn Situation.partnership(self, context: ContextId, crowd: Crowd, busy_count: Siz
   partners = max(crowd.size, (busy_count * branch.goal_count + all_goals / 2) / all_goals)
   loads = @timings.loads_left(context, branch.open_descendants - crowd.open_descendants, @goals)
   shared = @timings.next_goals(context, max(branch.try_count - 1, 0)) + loads.sides
-  Partnership { partners, wait: crowd.first_free + shared / partners, reloading: loads.steps }
+  Partnership { partners, wait: crowd.first_free + shared / partners, steps: loads.steps }
 }
 
 fn Situation.work_left(self, context: ContextId, crowd: Crowd) -> Duration {
