@@ -1,7 +1,6 @@
 #!/usr/bin/env python3
 """Runs the built program, $PROGRAM, against real checkers that exit in awkward ways."""
 import itertools
-import os
 import random
 import signal
 import subprocess
@@ -10,13 +9,16 @@ import time
 from concurrent.futures import ThreadPoolExecutor
 from pathlib import Path
 
+from harness import finish, live_processes, outline, run_tests, start
 
-def run(checker, count, *options):
+
+def bash(script):
+    return ["bash", "-c", script]
+
+
+def lines_from(checker, count, options):
     """Runs a bash script on the goals g0, g1 and so on, whose statements are their numbers."""
-    goals = "".join(f"goal g{n}: {n}\n" for n in range(count))
-    command = [os.environ["PROGRAM"], *options, "bash", "-c", checker]
-    result = subprocess.run(command, input=goals, stdout=subprocess.PIPE, text=True, timeout=120)
-    return result.stdout.splitlines()
+    return finish(start(options, bash(checker), outline(([], n) for n in range(count))))
 
 
 def proofs(count):
@@ -31,12 +33,8 @@ read -r n request statement; echo "$n proved $statement"
 
 def test_a_checker_that_logs_its_replies_loses_no_goal():
     slow_logger = 'exec > >(while IFS= read -r line; do sleep 0.05; echo "$line"; done)'
-    assert run(slow_logger + ONE_GOAL, 3, "--jobs", "1") == proofs(3)
-    assert run("exec > >(tee -a replies.log)" + ONE_GOAL, 1000, "--jobs", "8") == proofs(1000)
-
-
-def leftovers():
-    return [pid for pid in Path("pids").read_text().split() if Path("/proc", pid).exists()]
+    assert lines_from(slow_logger + ONE_GOAL, 3, "--jobs 1") == proofs(3)
+    assert lines_from("exec > >(tee -a replies.log)" + ONE_GOAL, 1000, "--jobs 8") == proofs(1000)
 
 
 def answering(lifespan):
@@ -71,49 +69,48 @@ def test_a_reply_counts_whatever_passes_it_on_and_nothing_is_left():
             checker += f"exec > >({relay}); echo $! >> pids\n"
         checker += answering(draw.randint(1, 3))
         count, jobs = draw.randint(1, 3), draw.choice(["1", "8"])
-        assert run(checker, count, "--jobs", jobs) == proofs(count), checker
-        assert not leftovers(), checker
+        assert lines_from(checker, count, f"--jobs {jobs}") == proofs(count), checker
+        assert not live_processes(), checker
 
 
 def test_a_reply_has_one_second_after_the_exit():
     for seconds, lines in [(0.6, proofs(1)), (1.6, ["unknown g0: the checker exited with code 0"])]:
-        assert run(f"exec > >({delaying(seconds)})" + ONE_GOAL, 1, "--retries", "0") == lines
+        assert lines_from(f"exec > >({delaying(seconds)})" + ONE_GOAL, 1, "--retries 0") == lines
 
 
 def test_what_a_checker_leaves_behind_does_not_turn_its_exit_into_a_timeout():
-    limits = ["--jobs", "1", "--timeout", "700ms"]
+    limits = "--jobs 1 --timeout 700ms"
     for lingerer in LINGERERS:
-        assert run(lingerer + ONE_GOAL, 2, *limits) == proofs(2), lingerer
+        assert lines_from(lingerer + ONE_GOAL, 2, limits) == proofs(2), lingerer
         crashing = lingerer + "read -r line; echo 1 ok; read -r line; exit 7"
-        assert run(crashing, 1, *limits) == ["unknown g0: the checker exited with code 7"], lingerer
-        assert not leftovers(), lingerer
+        lines = lines_from(crashing, 1, limits)
+        assert lines == ["unknown g0: the checker exited with code 7"], lingerer
+        assert not live_processes(), lingerer
 
 
 def test_a_timeout_or_a_signal_kills_everything_at_once():
     # The relay is outside the checker's group, and leaves a mark if it long outlives the checker.
     relay = "exec > >(setsid sh -c 'cat; sleep 0.6; : > survived'); echo $! >> pids\n"
     for ending, options, sent in [
-        ("sleep 120", ["--timeout", "300ms"], None),
-        ("sleep 120", [], signal.SIGTERM),
-        ("exit", ["--timeout", "300ms"], None),
-        ("exit", [], signal.SIGTERM),
-        ("exit", [], signal.SIGKILL),
+        ("sleep 120", "--timeout 300ms", None),
+        ("sleep 120", "", signal.SIGTERM),
+        ("exit", "--timeout 300ms", None),
+        ("exit", "", signal.SIGTERM),
+        ("exit", "", signal.SIGKILL),
     ]:
         checker = relay + f"read -r line; echo 1 ok; read -r line; echo asked >&2; {ending}"
-        Path("goals").write_text("goal g: x")
-        command = [os.environ["PROGRAM"], "--goals", "goals", *options, "bash", "-c", checker]
-        process = subprocess.Popen(command, stdout=subprocess.PIPE, stderr=subprocess.PIPE)
-        assert process.stderr.readline() == b"asked\n"
+        process = start(options, bash(checker), "goal g: x", stderr=subprocess.PIPE)
+        assert process.stderr.readline() == "asked\n"
         if sent:
             time.sleep(0.05)
             process.send_signal(sent)
-        assert b"proved" not in process.communicate(timeout=30)[0]
+        assert "proved" not in process.communicate(timeout=30)[0]
         assert not Path("survived").exists(), (ending, options, sent)
 
 
 def test_a_checker_that_is_slow_to_exit_costs_no_goal():
     checker = ONE_GOAL + "exec <&- >&-; sleep 2"
-    assert run(checker, 3, "--jobs", "1", "--retries", "5", "--timeout", "1s") == proofs(3)
+    assert lines_from(checker, 3, "--jobs 1 --retries 5 --timeout 1s") == proofs(3)
 
 
 def test_only_a_checker_with_a_verdict_and_both_pipes_closed_counts_as_having_exited():
@@ -127,15 +124,12 @@ def test_only_a_checker_with_a_verdict_and_both_pipes_closed_counts_as_having_ex
         expected = proofs(2)
         if not (has_verdict and closing == "<&- >&-"):
             expected[has_verdict] = f"unknown g{int(has_verdict)}: the checker timed out"
-        assert run(checker, 2, "--jobs", "1", "--timeout", "2s") == expected, checker
-        assert not Path("/proc", Path(folder, "pid").read_text().strip()).exists(), checker
+        assert lines_from(checker, 2, "--jobs 1 --timeout 2s") == expected, checker
+        assert not live_processes(f"{folder}/pid"), checker
 
     cases = itertools.product(["", "<&-", ">&-", "<&- >&-"], *[[False, True]] * 3)
     with ThreadPoolExecutor(16) as pool:
         list(pool.map(lambda case: check(*case), cases))
 
 
-for name, test in list(globals().items()):
-    if name.startswith("test_"):
-        print(name, flush=True)
-        test()
+run_tests(globals())

@@ -37,7 +37,8 @@ def finish(process):
 def expect(result, code, lines, summary=""):
     """Checks a run's exit code and all of its lines, and that standard error has `summary`."""
     seen = (result.returncode, result.stdout[:2000], result.stderr)
-    assert (result.returncode, result.stdout.splitlines()) == (code, lines), seen
+    output = "".join(f"{line}\n" for line in lines)
+    assert (result.returncode, result.stdout) == (code, output), seen
     assert summary in result.stderr, seen
 
 
