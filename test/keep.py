@@ -85,6 +85,21 @@ def test_verdicts_follow_their_questions_from_run_to_run():
     ], "1 reused")
 
 
+def test_a_refutation_overrules_a_proof_of_the_same_question_in_later_runs():
+    checker = sh("""
+        read -r n request; echo "$n ok"
+        read -r n request; echo "$n proved at first"
+        read -r n request; echo "$n refuted after all"
+        cat > /dev/null
+    """)
+    for first_line, summary in [
+        ("proved a: at first", "0 reused"),
+        ("refuted a: after all", "0 checkers started, 0 lost, 2 reused"),
+    ]:
+        result = run(f"{KEEP} --jobs 1", checker, "goal a: x\ngoal b: x\n")
+        expect(result, 1, [first_line, "refuted b: after all"], summary)
+
+
 def test_every_byte_of_an_argument_counts_and_an_empty_version_is_the_default():
     goals, _ = numbered_goals(1)
     for argument, count in [(b"\xff", 0), (b"\xfe", 0), ("\ufffd".encode(), 0), (b"\xff", 1)]:
