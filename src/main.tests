@@ -1,41 +1,50 @@
 // These tests run the real main on a simulated machine, with scripted checkers.
-import exec { Script, ScriptStep }
+import exec { Script }
 import tasks
 import server/scenarios {
   CommandResult, read_file, read_file_bytes, remove_file, run_command, set_disk_fault,
   start_command, write_file,
 }
 import ./entries { header }
+import ./scripted { Checker, greeting }
 
 fn with_tool(scene: fn()) {
   goals = "assume a\n  goal g: x\n  goal h: y\n"
   scenarios.run(main, autostart: false, files: [("goals", goals.bytes)], scene)
 }
 
-// A checker that loads the assumption, waits for a goal, and then does `steps`.
-fn loads_and(steps: [ScriptStep], code: Int = 0) -> Script {
-  loading: List<ScriptStep> = [
-    :read_until("1 hello\n"),
-    :stdout("1 ok\n"),
-    :read_until("2 assume a\n"),
-    :stdout("2 ok\n"),
-    :read_until("3 try "),
-  ]
-  Script { steps: loading + steps, code }
+const keeping_command = "--keep kept -j 1 -g goals checker"
+const pruning_command = "--keep kept --prune -j 1 -g fewer checker"
+
+fn refusal(message: Str) -> CommandResult {
+  CommandResult { exit_code: 2, stderr: "warmstack: {message}\n" }
 }
 
-fn refutes_one() -> Script { loads_and([:stdout("3 refuted y=0\n"), :read_to_end]) }
+// A checker that has loaded the assumption in the file of goals.
+fn loaded() -> Checker { greeting().answers("assume a", "ok") }
+
+fn rejects_the_assumption() -> Script { greeting().answers("assume a", "rejected").stays() }
+
+fn refutes_h() -> Script { loaded().answers("try y", "refuted y=0").stays() }
+
+// It proves up to two goals beneath the assumption, whichever they are.
+fn proves_any() -> Script {
+  loaded().gets_any_goal().replies("proved").gets_any_goal().replies("proved").stays()
+}
+
+fn answers_both(checker: Checker = loaded()) -> Script {
+  checker.answers("try x", "proved by cases").answers("try y", "refuted y=0").stays()
+}
+
+// What `answers_both` leads to.
+const both_lines = "proved g: by cases\nrefuted h: y=0\n"
+
+// Running checkers, and reading goals
 
 test "one checker answers both goals, and gets its arguments unchanged" with scenarios {
   with_tool(() => {
-    Exec.register("checker", loads_and([
-      :stdout("3 pro"),
-      :sleep(1s),
-      :stdout("ved\r\n"),
-      :read_until("4 try y\n"),
-      :stdout("4 proved\n"),
-      :read_to_end,
-    ]))
+    in_pieces = loaded().gets("try x").prints("3 pro").sleeps(1s).prints("ved\r\n")
+    Exec.register("checker", in_pieces.answers("try y", "proved").stays())
     expect run_command("-j 1 -g goals checker -j --help") == CommandResult {
       stdout: "proved g\nproved h\n",
       stderr: "2 proved, 0 refuted, 0 unknown (1 load, 0 retractions, 1 checker started, 0 lost)\n",
@@ -47,8 +56,8 @@ test "one checker answers both goals, and gets its arguments unchanged" with sce
 
 test "a late proof doesn't count, and the context is replayed" with scenarios {
   with_tool(() => {
-    Exec.register_once("checker", loads_and([:sleep(3s), :stdout("3 proved\n"), :read_to_end]))
-    Exec.register("checker", refutes_one())
+    Exec.register_once("checker", loaded().gets("try x").sleeps(3s).replies("proved").stays())
+    Exec.register("checker", refutes_h())
     run = run_command("-j 1 --timeout 2s -g goals checker")
     expect run.stdout == "unknown g: the checker timed out\nrefuted h: y=0\n" and run.exit_code == 1
     expect Exec.stdin_of(1) == "1 hello\n2 assume a\n3 try y\n"
@@ -57,8 +66,8 @@ test "a late proof doesn't count, and the context is replayed" with scenarios {
 
 test "a proof that's cut short by a crash doesn't count" with scenarios {
   with_tool(() => {
-    Exec.register_once("checker", loads_and([:stdout("3 proved")], code: 7))
-    Exec.register("checker", refutes_one())
+    Exec.register_once("checker", loaded().gets("try x").prints("3 proved").exits(7))
+    Exec.register("checker", refutes_h())
     expect run_command("-j 1 --retries 0 -g goals checker").stdout
       == "unknown g: the checker exited with code 7\nrefuted h: y=0\n"
   })
@@ -66,7 +75,7 @@ test "a proof that's cut short by a crash doesn't count" with scenarios {
 
 test "a signal keeps the verdicts so far, and the rest are unknown" with scenarios {
   with_tool(() => {
-    Exec.register("checker", loads_and([:stdout("3 proved\n"), :sleep(1h)]))
+    Exec.register("checker", loaded().answers("try x", "proved").sleeps(1h).exits(0))
     process = start_command("-j 1 -g goals checker")
     _ = tasks.sleep(5s)
     expect process.stdout() == "proved g\n"
@@ -87,10 +96,7 @@ test "a checker that can't be run is an error" with scenarios {
 
 test "a checker with a banner after its hello is given up on" with scenarios {
   with_tool(() => {
-    Exec.register("checker", Script {
-      steps: [:read_until("1 hello\n"), :stdout("1 ok\nWelcome\n"), :read_to_end],
-    })
-
+    Exec.register("checker", Checker.new().gets("hello").prints("1 ok\nWelcome\n").stays())
     run = run_command("checker", input: "goal g: x")
     expect run.stdout
       == "unknown g: no checker would start: the checker unexpectedly said \"Welcome\"\n"
@@ -100,13 +106,9 @@ test "a checker with a banner after its hello is given up on" with scenarios {
 
 test "bad input is refused before any checker starts" with scenarios {
   with_tool(() => {
-    expect run_command("checker", input: "goal g: x\ngoal g: y") == CommandResult {
-      exit_code: 2,
-      stderr: "warmstack: line 2: an earlier goal has this name\n",
-    }
-
-    expect run_command("-g x checker")
-      == CommandResult { exit_code: 2, stderr: "warmstack: \"x\": no such file or folder\n" }
+    expect run_command("checker", input: "goal g: x\ngoal g: y")
+      == refusal("line 2: an earlier goal has this name")
+    expect run_command("-g x checker") == refusal("\"x\": no such file or folder")
     for option in ["-j 0", "--timeout 0s", "--retries -1", "--reload-weight -1"] {
       expect run_command("{option} -g goals checker").exit_code == 2
     }
@@ -117,24 +119,12 @@ test "bad input is refused before any checker starts" with scenarios {
 
 test "a name may hold colons, and so may its statement" with scenarios {
   with_tool(() => {
-    Exec.register("checker", Script {
-      steps: [
-        :read_until("1 hello\n"),
-        :stdout("1 ok\n"),
-        :read_until("2 assume "),
-        :stdout("2 ok\n"),
-        :read_until("3 try "),
-        :stdout("3 proved\n"),
-        :read_until("4 try "),
-        :stdout("4 proved\n"),
-        :read_until("5 try "),
-        :stdout("5 proved\n"),
-        :read_until("6 try "),
-        :stdout("6 proved w\n"),
-        :read_to_end,
-      ],
-    })
+    var checker = greeting().answers("assume n: Nat", "ok")
+    for reply in ["proved", "proved", "proved", "proved w"] {
+      checker = checker.gets_any_goal().replies(reply)
+    }
 
+    Exec.register("checker", checker.stays())
     input = """
       assume n: Nat
         goal Nat::add: x
@@ -152,30 +142,13 @@ test "a name may hold colons, and so may its statement" with scenarios {
 test "a goal with no space after its colon is refused before any checker starts" with scenarios {
   with_tool(() => {
     Exec.register("checker", Script {})
-    expect run_command("checker", input: "goal fine: x\ngoal g:x\n") == CommandResult {
-      exit_code: 2,
-      stderr: "warmstack: line 2: a goal's name ends with a colon, and the colon needs a space after it\n",
-    }
-
+    expect run_command("checker", input: "goal fine: x\ngoal g:x\n")
+      == refusal("line 2: a goal's name ends with a colon, and the colon needs a space after it")
     expect Exec.calls.is_empty()
   })
 }
 
-// A checker that gets these requests after its hello, and gives these replies.
-fn exchanging(exchanges: [(Str, Str)]) -> Script {
-  var steps: List<ScriptStep> = [:read_until("1 hello\n"), :stdout("1 ok\n")]
-  for at, (request, reply) in exchanges {
-    steps += [:read_until("{at + 2} {request}\n"), :stdout("{at + 2} {reply}\n")]
-  }
-
-  Script { steps: steps + [:read_to_end] }
-}
-
-const keeping_command = "--keep kept -j 1 -g goals checker"
-
-fn answers_both() -> Script {
-  exchanging([("assume a", "ok"), ("try x", "proved by cases"), ("try y", "refuted y=0")])
-}
+// --keep
 
 test "a second run reuses the verdicts, starts no checker and writes nothing" with scenarios {
   with_tool(() => {
@@ -184,16 +157,12 @@ test "a second run reuses the verdicts, starts no checker and writes nothing" wi
     before = read_file("kept")
     expect run_command(keeping_command) == CommandResult {
       exit_code: 1,
-      stdout: "proved g: by cases\nrefuted h: y=0\n",
+      stdout: both_lines,
       stderr: "1 proved, 1 refuted, 0 unknown (0 loads, 0 retractions, 0 checkers started, 0 lost, 2 reused)\n",
     }
 
     expect Exec.calls.size == 1 and read_file("kept") == before
   })
-}
-
-fn refusal(message: Str) -> CommandResult {
-  CommandResult { exit_code: 2, stderr: "warmstack: {message}\n" }
 }
 
 test "a run that can't keep verdicts is refused, and touches no file" with scenarios {
@@ -219,14 +188,15 @@ test "a run that can't keep verdicts is refused, and touches no file" with scena
 test "no unknown is kept, and an empty file stays empty" with scenarios {
   with_tool(() => {
     write_file("kept", "")
+    asked = loaded().gets_any_goal()
     Exec.register(
       "checker",
       each(
-        loads_and([:stdout("3 unknown\n"), :read_to_end]),
-        loads_and([:stdout("3 proved")], code: 7),
-        loads_and([:stdout("2 proved\n"), :read_to_end]),
-        loads_and([:sleep(3s), :stdout("3 proved\n"), :read_to_end]),
-        exchanging([("assume a", "rejected")]),
+        asked.replies("unknown").stays(),
+        asked.prints("3 proved").exits(7),
+        asked.prints("2 proved\n").stays(),
+        asked.sleeps(3s).replies("proved").stays(),
+        rejects_the_assumption(),
       ),
     )
 
@@ -238,7 +208,10 @@ test "no unknown is kept, and an empty file stays empty" with scenarios {
 test "a verdict outlasts a signal, even if its line was waiting" with scenarios {
   with_tool(() => {
     write_file("goals", "assume a\n goal g: x\ngoal h: y\n")
-    Exec.register("checker", exchanging([("try y", "proved early"), ("assume a", "ok")]))
+    Exec.register(
+      "checker",
+      greeting().answers("try y", "proved early").answers("assume a", "ok").stays(),
+    )
     first = start_command(keeping_command)
     _ = tasks.sleep(1s)
     expect first.stdout() == ""
@@ -256,7 +229,7 @@ test "a verdict outlasts a signal, even if its line was waiting" with scenarios 
 
 test "a file that another run is using is refused" with scenarios {
   with_tool(() => {
-    Exec.register("checker", loads_and([:stdout("3 proved\n"), :read_to_end]))
+    Exec.register("checker", loaded().answers("try x", "proved").stays())
     first = start_command(keeping_command)
     _ = tasks.sleep(1s)
     before = read_file("kept")
@@ -266,12 +239,10 @@ test "a file that another run is using is refused" with scenarios {
   })
 }
 
-const both_lines = "proved g: by cases\nrefuted h: y=0\n"
-
 test "a goal whose entry is cut off or damaged is tried and kept again" with scenarios {
   with_tool(() => {
     Exec.register_once("checker", answers_both())
-    Exec.register("checker", refutes_one())
+    Exec.register("checker", refutes_h())
     _ = run_command(keeping_command)
     whole = read_file("kept") else panic("the run made the file")
     write_file("kept", each(whole[..whole.size - 9], whole.replace("refuted", "proved")[..]))
@@ -284,7 +255,7 @@ test "a goal whose entry is cut off or damaged is tried and kept again" with sce
 
 test "a run whose verdicts can't be written still reports every goal" with scenarios {
   with_tool(() => {
-    Exec.register("checker", Script { steps: [ScriptStep.sleep(2s)] + answers_both().steps })
+    Exec.register("checker", answers_both(loaded().sleeps(2s)))
     process = start_command(keeping_command)
     _ = tasks.sleep(1s)
     if each(true, false) { set_disk_fault(each(:full, :error)) } else { remove_file("kept") }
@@ -301,11 +272,6 @@ test "a new file on a full disk is refused before any checker starts" with scena
     expect run.exit_code == 2 and run.stderr.contains("can't keep verdicts in \"kept\"")
     expect Exec.calls.is_empty()
   })
-}
-
-// It proves up to two goals beneath the assumption, whichever they are.
-fn proves_any() -> Script {
-  loads_and([:stdout("3 proved\n"), :read_until("4 try "), :stdout("4 proved\n"), :read_to_end])
 }
 
 fn expect_to_resume() {
@@ -335,7 +301,7 @@ test "nor does a power cut, unless it tears a new file's first line" with scenar
   })
 }
 
-const pruning_command = "--keep kept --prune -j 1 -g fewer checker"
+// --prune
 
 test "a prune drops the other questions or none, whatever fails meanwhile" with scenarios {
   with_tool(() => {
@@ -412,7 +378,7 @@ test "a run that ends badly prunes nothing" with scenarios {
     _ = run_command(keeping_command)
     before = read_file("kept")
 
-    gives_up = loads_and([:sleep(2s), :stdout("3 unknown\n"), :read_to_end])
+    gives_up = loaded().gets("try z").sleeps(2s).replies("unknown").stays()
     Exec.register("checker", Script { ..gives_up, runnable: mishap is not :no_checker })
     write_file("fewer", "assume a\n goal new: z\n")
     process = start_command(pruning_command)
@@ -432,10 +398,12 @@ test "a prune and another run at once act as if they took turns" with scenarios 
   })
 }
 
+// --by-assumption
+
 const repeating_goals = "assume a\n goal g: a\n goal h: y\n"
 const repeating_lines = "proved g: by the assumption on line 1\nproved h\n"
 
-fn tries_only_y() -> Script { exchanging([("assume a", "ok"), ("try y", "proved")]) }
+fn tries_only_y() -> Script { loaded().answers("try y", "proved").stays() }
 
 test "a goal that repeats an assumption counts as proved, and isn't sent" with scenarios {
   with_tool(() => {
@@ -451,7 +419,7 @@ test "a goal that repeats an assumption counts as proved, and isn't sent" with s
 
 test "a rejected assumption doesn't prove its own copy" with scenarios {
   with_tool(() => {
-    Exec.register("checker", exchanging([("assume a", "rejected")]))
+    Exec.register("checker", rejects_the_assumption())
     run = run_command("--by-assumption checker", input: "assume a\n goal g: a")
     expect run.stdout == "unknown g: blocked by the assumption on line 1: the checker rejected it\n"
     expect run.exit_code == 1
@@ -462,7 +430,7 @@ test "a proof by assumption isn't kept, so a run without the option tries the go
   with_tool(() => {
     write_file("goals", repeating_goals)
     Exec.register_once("checker", tries_only_y())
-    Exec.register("checker", exchanging([("assume a", "ok"), ("try a", "unknown")]))
+    Exec.register("checker", loaded().answers("try a", "unknown").stays())
     expect run_command("--by-assumption {keeping_command}").stdout == repeating_lines
     expect run_command(keeping_command).stdout == "unknown g: the checker gave up\nproved h\n"
   })
@@ -473,12 +441,8 @@ test "a repeat's kept verdict saves its loads, changes no line and outlasts a pr
   with_tool(() => {
     verdict = each("proved", "refuted")
     write_file("goals", repeating_goals)
-    Exec.register("checker", exchanging([
-      ("assume a", "ok"),
-      ("try a", "{verdict} somehow"),
-      ("try y", "proved"),
-    ]))
-
+    checker = loaded().answers("try a", "{verdict} somehow").answers("try y", "proved")
+    Exec.register("checker", checker.stays())
     _ = run_command(keeping_command)
     expect run_command("--by-assumption --prune {keeping_command}") == CommandResult {
       stdout: repeating_lines,

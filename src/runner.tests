@@ -1,9 +1,10 @@
-import exec { FakeExec, FakeStreams, Script, ScriptStep, Scripts }
+import exec { FakeExec, FakeStreams, Scripts }
 import sim
 import ./bench { one_job }
 import ./dispatcher { Policy }
 import ./ledger { State }
 import ./outline
+import ./scripted { Checker }
 
 with Exec, Scripts = FakeExec.new(), Net = FakeStreams.new()
 
@@ -19,20 +20,20 @@ test "a checker that answers in time never times out, however this program is he
   holdups: List<HoldupMs>,
 ) {
   sim.set_max_delay(0ms)  // A delay in the fakes would make the checker itself late.
-  exchanges: List<(Text, Text)> = [
-    ("1 hello\n", "1 ok\n"),
-    ("2 assume a\n", "2 ok\n"),
-    ("3 try x\n", "3 proved\n"),
-    ("4 retract\n", "4 ok\n"),
-    ("5 assume b\n", "5 ok\n"),
-    ("6 try y\n", "6 proved\n"),
+  exchanges: List<(Str, Str)> = [
+    ("hello", "ok"),
+    ("assume a", "ok"),
+    ("try x", "proved"),
+    ("retract", "ok"),
+    ("assume b", "ok"),
+    ("try y", "proved"),
   ]
-  var steps = List<ScriptStep>()
+  var checker = Checker.new()
   for at, (request, reply) in exchanges {
-    steps += [:read_until(request), :sleep(Duration.from_ms(answer_times[at])), :stdout(reply)]
+    checker = checker.gets(request).sleeps(Duration.from_ms(answer_times[at])).replies(reply)
   }
 
-  Exec.register("checker", Script { steps: steps + [:read_to_end] })
+  Exec.register("checker", checker.stays())
   goals = outline.parse("assume a\n goal g: x\nassume b\n goal h: y")
   var state = Dispatcher.new(goals, Policy { ..one_job, goal_timeout: limit, load_timeout: limit })
   var remaining = copy holdups
