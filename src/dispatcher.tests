@@ -1,4 +1,5 @@
 import ./bench { Act, Parting, Record, Shortage, one_job }
+import ./layout { beneath, goal_block }
 import ./ledger { Outcome }
 
 const proved = Outcome.proved("")
@@ -236,12 +237,9 @@ data Sequent { assumptions: List<Letter>, time: Milliseconds, first: Act, later:
 fn outline_of(sequents: [Sequent], acts: fn(Letter) -> Text) -> Text {
   var text = ""
   for number, goal in sequents {
-    for depth, letter in goal.assumptions {
-      text.add("{" ".repeat(depth)}assume {letter.name} {acts(letter)}\n")
-    }
-
-    text.add(" ".repeat(goal.assumptions.size))
-    text.add("goal g{number}: g{number} {goal.time} {goal.first.name} {goal.later.name}\n")
+    assumptions = goal.assumptions.map(letter => "{letter.name} {acts(letter)}")
+    statement = "g{number} {goal.time} {goal.first.name} {goal.later.name}"
+    text.add(goal_block(number, assumptions, statement))
   }
 
   text
@@ -383,8 +381,7 @@ test "having more jobs than there's room for changes no outcome" (
   start_ms: Milliseconds,
   load_ms: Milliseconds,
 ) {
-  var text = "assume shared {load_ms} ok\n"
-  for line in outline_of(sequents, _ => "30 ok").lines() { text.add(" {line}\n") }
+  text = beneath("shared {load_ms} ok", outline_of(sequents, _ => "30 ok"))
   alone = bench.run(text, Policy { ..one_job, retries })
   crowded = bench.run(
     text,
@@ -423,8 +420,7 @@ test "checkers that exit only after a verdict cost no goal, even if there's room
     later: :proved,
   })
 
-  var text = "assume shared {load_ms} ok\n"
-  for line in outline_of(sequents, _ => "30 ok").lines() { text.add(" {line}\n") }
+  text = beneath("shared {load_ms} ok", outline_of(sequents, _ => "30 ok"))
   run = bench.run(
     text,
     Policy { ..one_job, jobs, retries, reload_weight: each(0, 1) },

@@ -1,3 +1,5 @@
+import ./layout { goal_block }
+
 // Each goal as "name: assumption, assumption |- statement".
 fn sequents(text: Str) -> List<Text> {
   parsed = parse(text)
@@ -67,9 +69,9 @@ type Letter = a | b | c
 test "lists of assumptions read back as they were written" (lists: List<List<Letter>>) {
   var text = "", expected = List<Text>()
   for number, letters in lists {
-    for depth, letter in letters { text.add("{" ".repeat(depth)}assume {letter.name}\n") }
-    text.add("{" ".repeat(letters.size)}goal g{number}: x\n")
-    expected.push("g{number}: {letters.map(letter => letter.name).join(", ")} |- x")
+    assumptions = letters.map(letter => "{letter.name}")
+    text.add(goal_block(number, assumptions, "x"))
+    expected.push("g{number}: {assumptions.join(", ")} |- x")
   }
 
   expect sequents(text) == expected

@@ -1,4 +1,5 @@
 import codec
+import ./layout { goal_block }
 import ./outline
 
 const shell = Identity { program: "sh", arguments: ["checker.sh"], version: "" }
@@ -26,8 +27,7 @@ test "goals share a question just when their assumptions and statements are the 
 ) {
   var text = ""
   for number, goal in sequents {
-    for depth, word in goal.assumptions { text.add("{" ".repeat(depth)}assume {word.name}\n") }
-    text.add("{" ".repeat(goal.assumptions.size)}goal g{number}: {goal.statement.name}\n")
+    text.add(goal_block(number, goal.assumptions.map(word => "{word.name}"), goal.statement.name))
   }
 
   asked = of_goals(shell, outline.parse(text))
