@@ -9,8 +9,8 @@ import ./ledger { Outcome }
 import ./outline
 import ./tree { ContextId, GoalId, Tree }
 
-// `quit` and `ramble` answer with ok, or prove the goal, and then at once exit or print a stray
-// line.
+// What a checker does with a request. The last four answer with ok, or prove the goal, and then
+// leave.
 pub type Act =
   | ok
   | rejected
@@ -21,8 +21,18 @@ pub type Act =
   | hang
   | babble
   | stutter
-  | quit
-  | ramble
+  | quit     // by exiting at once
+  | ramble   // by printing a stray line
+  | retire   // by exiting at its next request
+  | hang_up  // by closing its input and output, and then outlasting any time limit
+
+pub type Parting = Act where it is :quit | :ramble | :retire | :hang_up
+
+// An act that's over with its own request, and can't be taken for a failure of the next.
+pub type PromptAct = Act where it is not :retire | :hang_up
+
+// How many verdicts a checker gives before it leaves.
+pub type Lifespan = Int where 1 <= it <= 4
 
 // A checker is fresh until it gives its first verdict.
 pub data Attempt { label: Text, stack: List<Text>, act: Act, is_fresh: Bool }
@@ -54,10 +64,6 @@ pub const one_job = Policy {
   reload_weight: 1,
 }
 
-// How a checker leaves once it has given its last verdict. It exits at its next request or at once,
-// prints a stray line, or closes its input and output and then outlasts any time limit.
-pub type Parting = when_asked | at_once | stray_line | hang_up
-
 // What a checker will print at `due`, and whether it then exits.
 type Output { due: Duration, lines: List<Text>, exits: Bool = false }
 
@@ -65,6 +71,7 @@ type FakeChecker {
   has_started: Bool = false,
   stack: List<Text> = [],
   verdicts: Size = 0,
+  parting: Parting? = none,  // once it has got its last request
   number: Text = "",
   output: Output? = none,
 }
@@ -95,7 +102,7 @@ pub fn run(
   retract: Str = "retract 1 ok",
   shortage: Shortage? = none,
   lifespan: Size? = none,
-  parting: Parting = :when_asked,
+  parting: Parting = :retire,
   reused: Map<GoalId, Finding> = Map(),
   by_assumption: Bool = false,
 ) -> Record {
@@ -145,8 +152,8 @@ fn Bench.receive(edit self, slot: SlotId, line: Str) {
   @times_seen.increment(statement)
   scripted =
     Act.from_name(words[min(1 + @times_seen[statement], words.size - 1)]) else panic("no such act")
-  is_spent = @checkers[slot].verdicts == @lifespan
-  act = if @has_room(slot, label) and not is_spent { scripted } else { Act.crash }
+  has_left = @checkers[slot].parting is not none
+  act = if @has_room(slot, label) and not has_left { scripted } else { Act.crash }
 
   edit checker = @checkers[slot]
   expect checker.output is none
@@ -156,36 +163,50 @@ fn Bench.receive(edit self, slot: SlotId, line: Str) {
     @loads.push(Load { stack: checker.stack + ["{label}"], act, is_fresh, due })
   }
 
-  if command == "hello" and act is :ok { checker.has_started = true }
-  if command == "assume" and act is :ok { checker.stack.push(label) }
+  stays_loaded = act is :ok | :retire | :hang_up
+  if command == "hello" and stays_loaded { checker.has_started = true }
+  if command == "assume" and stays_loaded { checker.stack.push(label) }
   if command == "retract" { expect checker.stack.pop() is not none }
   if command == "try" {
     @attempts.push(Attempt { label, stack: checker.stack, act, is_fresh })
   }
 
-  if command == "try" and act is :proved | :refuted | :unknown | :stutter | :quit | :ramble {
-    checker.verdicts += 1
+  if command == "try" and act.gives_verdict() { checker.verdicts += 1 }
+  checker.number = number
+  if checker.parting is some(:hang_up) {
+    checker.output = Output { due: 24h, lines: [] }
+    return
   }
 
-  checker.number = number
-  success = if command == "try" { "{number} proved" } else { "{number} ok" }
-  is_parting = checker.verdicts == @lifespan and act is :proved
-  checker.output = match act {
-    _ if is_spent and @parting is :hang_up => Output { due: 24h, lines: [] }
-    _ if is_parting and @parting is :at_once => Output { due, lines: [success], exits: true }
-    _ if is_parting and @parting is :stray_line => Output { due, lines: [success, "by the way"] }
-    :crash => Output { due, lines: [], exits: true }
-    :hang => Output { due: 24h, lines: [] }
-    :babble => Output { due, lines: ["proved", "{number} proved"] }
-    :stutter => Output { due, lines: ["{number} unknown", "{number} proved"] }
-    :quit => Output { due, lines: [success], exits: true }
-    :ramble => Output { due, lines: [success, "by the way"] }
-    else => Output { due, lines: ["# working", "{number} {act.name}"] }
+  checker.parting = Parting.of(act) else if checker.verdicts == @lifespan { @parting } else { none }
+  var lines = act.lines(number, command)
+  if checker.parting is some(:ramble) { lines.push("by the way") }
+  checker.output = Output {
+    due: if act is :hang { 24h } else { due },
+    lines,
+    exits: act is :crash or checker.parting is some(:quit),
+  }
+}
+
+fn Act.gives_verdict(self) -> Bool {
+  self is :proved | :refuted | :unknown | :stutter or Parting.of(self) is not none
+}
+
+// What a checker prints in answer to this request.
+fn Act.lines(self, number: Str, command: Str) -> List<Text> {
+  match self {
+    :ok | :rejected | :proved | :refuted | :unknown => ["# working", "{number} {@name}"]
+    :crash | :hang => []
+    :babble => ["proved", "{number} proved"]
+    :stutter => ["{number} unknown", "{number} proved"]
+    :quit | :ramble | :retire | :hang_up => [
+      "{number} {if command == "try" { "proved" } else { "ok" }}",
+    ]
   }
 }
 
 fn Bench.hung_up(self) -> List<SlotId> {
-  @checkers.keys().filter(slot => @parting is :hang_up and @checkers[slot].verdicts == @lifespan)
+  @checkers.keys().filter(slot => @checkers[slot].parting is some(:hang_up))
 }
 
 fn Bench.has_room(self, slot: SlotId, label: Str) -> Bool {

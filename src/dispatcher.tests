@@ -1,4 +1,4 @@
-import ./bench { Act, Parting, Record, Shortage, one_job }
+import ./bench { Act, Lifespan, Parting, PromptAct, Record, Shortage, one_job }
 import ./layout { beneath, goal_block }
 import ./ledger { Outcome }
 
@@ -231,7 +231,7 @@ type Letter = a | b | c
 type Milliseconds = Int where 0 <= it <= 4000
 type FewJobs = Int where 1 <= it <= 5
 type FewRetries = Int where 0 <= it <= 2
-data Sequent { assumptions: List<Letter>, time: Milliseconds, first: Act, later: Act }
+data Sequent { assumptions: List<Letter>, time: Milliseconds, first: PromptAct, later: PromptAct }
 
 // Writes out the goals. `acts` says how each letter behaves when it's assumed.
 fn outline_of(sequents: [Sequent], acts: fn(Letter) -> Text) -> Text {
@@ -250,7 +250,7 @@ test "whatever the checkers do, a verdict is the one given under the goal's own 
   jobs: FewJobs,
   retries: FewRetries,
   reload_weight: ReloadWeight,
-  trouble: [Act; 4],
+  trouble: [PromptAct; 4],
 ) {
   text = outline_of(sequents, letter => match letter {
     :a => "700 ok"
@@ -269,7 +269,7 @@ test "whatever the checkers do, a verdict is the one given under the goal's own 
 }
 
 // What a request does each time, where none is ok. The last one repeats.
-type Script = List<Act?> where 1 <= it.size <= 6
+type Script = List<PromptAct?> where 1 <= it.size <= 6
 type FewSequents = List<Sequent> where it.size <= 8
 
 fn spell(script: Script) -> Text { script.map(act => (act else Act.ok).name).join(" ") }
@@ -290,8 +290,6 @@ test "a goal is unknown only for trouble of its own, even if requests fail from 
 
   expect_justified(run, sequents, retries)
 }
-
-type Lifespan = Int where 1 <= it <= 3
 
 test "outcomes are justified even if checkers wear out while assumptions stop loading" (
   sequents: FewSequents,

@@ -1,6 +1,6 @@
 // Checks that several checkers weigh reloading against idle time, on trees of many shapes.
 // The limits come from the work that's in the tree, and not from the router's estimates.
-import ./bench { Parting, Record, one_job }
+import ./bench { Act, Lifespan, Parting, Record, one_job }
 import ./dispatcher { Policy }
 
 // What NOTES.md says a goal is expected to take until one has been timed.
@@ -276,11 +276,11 @@ fn instant_goals(count: Size, library_ms: Int, has_own_assumptions: Bool) -> Wor
 test "checkers that exit after a verdict use all the jobs" {
   set_time_limit(120s)
   (workload, start_ms, lifespan, parting, limit) = each(
-    (instant_goals(400, 500, true), 0, 1, Parting.when_asked, 27s),
-    (instant_goals(400, 500, true), 0, 1, Parting.at_once, 27s),
-    (instant_goals(2000, 500, true), 0, 10, Parting.when_asked, 15s),
-    (instant_goals(200, 0, true), 500, 1, Parting.when_asked, 15s),
-    (instant_goals(400, 500, false), 0, 1, Parting.stray_line, 27s),
+    (instant_goals(400, 500, true), 0, 1, Act.retire, 27s),
+    (instant_goals(400, 500, true), 0, 1, Act.quit, 27s),
+    (instant_goals(2000, 500, true), 0, 10, Act.retire, 15s),
+    (instant_goals(200, 0, true), 500, 1, Act.retire, 15s),
+    (instant_goals(400, 500, false), 0, 1, Act.ramble, 27s),
   )
 
   run = bench.run(
@@ -295,7 +295,6 @@ test "checkers that exit after a verdict use all the jobs" {
   expect run.effort.starts <= workload.goals / lifespan + 8
 }
 
-type Lifespan = Int where 1 <= it <= 4
 type LeafSize = Int where 1 <= it <= 3
 
 test "work is shared wherever a checker's last verdict leaves it" (
