@@ -1,90 +1,39 @@
 // Checks that several checkers weigh reloading against idle time, on trees of many shapes.
 // The limits come from the work that's in the tree, and not from the router's estimates.
-import ./bench { Act, Lifespan, Parting, Record, one_job }
+import ./bench { Act, Lifespan, Parting, one_job }
 import ./dispatcher { Policy }
+import ./workloads {
+  Cases, ChainLength, Layer, Leaf, Pace, Workload, chain, instant, instant_goals, library_loads,
+  one_goal, uneven_goals,
+}
 
 // What NOTES.md says a goal is expected to take until one has been timed.
 const guessed_goal_ms = 100
 
-type Branches = Int where 1 <= it <= 3
-type Length = Int where 1 <= it <= 12
-type GoalCount = Int where 0 <= it <= 2
-type Milliseconds = Int where 1 <= it <= 200
-type SeveralJobs = Int where 2 <= it <= 16
-type Weight = Int where 0 <= it <= 8
+// Times in milliseconds, for a start, an assumption or a goal.
+type TinyMs = Int where 0 <= it <= 50
+type ShortMs = Int where 1 <= it <= 200
+type MediumMs = Int where 1 <= it <= 2000
+type LongMs = Int where 1 <= it <= 9000
 
-// Some chains of assumptions side by side. Each has `goals` at every level, and one more at its
-// end, which is also where the next layer hangs. A comb has each goal under a further assumption.
-data Layer { branches: Branches, length: Length, goals: GoalCount, is_comb: Bool }
+// Values of --jobs and of --reload-weight.
+type Team = Int where 2 <= it <= 16
+type SmallTeam = Int where 2 <= it <= 4
+type Weight = Int where 0 <= it <= 8
+type LowWeight = Int where 0 <= it <= 2
 
 type Layers = List<Layer> where 1 <= it.size <= 2
 
-type Workload {
-  load_ms: Int,
-  goal_ms: Int,
-  text: Text = "",
-  assumptions: Int = 0,
-  goals: Int = 0,
-  depth: Int = 0,
-}
-
-fn Workload.assume(edit self, depth: Size) {
-  @assumptions += 1
-  @depth = max(@depth, depth + 1)
-  @text.add("{" ".repeat(depth)}assume a{@assumptions} {@load_ms} ok\n")
-}
-
-fn Workload.add_goal(edit self, depth: Size) {
-  @goals += 1
-  @text.add("{" ".repeat(depth)}goal g{@goals}: g {@goal_ms} proved\n")
-}
-
-fn Workload.add_leaf(edit self, depth: Size, has_own_assumption: Bool) {
-  if has_own_assumption { @assume(depth) }
-  @add_goal(if has_own_assumption { depth + 1 } else { depth })
-}
-
-fn Workload.add_layers(edit self, layers: [Layer], top: Size = 0) {
-  layer = layers.first() else return
-  for _ in 0..layer.branches {
-    for depth in top..top + layer.length {
-      @assume(depth)
-      for _ in 0..layer.goals { @add_leaf(depth + 1, layer.is_comb) }
-    }
-
-    @add_goal(top + layer.length)
-    @add_layers(layers[1..], top + layer.length)
-  }
-}
-
-fn chain(length: Size, load_ms: Int, goal_ms: Int) -> Workload {
-  var workload = Workload { load_ms, goal_ms }
-  for depth in 0..length {
-    workload.assume(depth)
-    workload.add_goal(depth + 1)
-  }
-
-  workload
-}
-
-fn Workload.run(self, jobs: Int, reload_weight: Int) -> Record {
-  run = bench.run(@text, Policy { ..one_job, jobs, reload_weight })
-  expect run.outcomes.all(outcome => outcome is :proved(_))
-  run
-}
-
-fn Workload.reloading_ms(self, run: Record) -> Int { (run.effort.loads - @assumptions) * @load_ms }
-
 test "neither idle time nor reloading is out of proportion to the weight" (
   layers: Layers,
-  load_ms: Milliseconds,
-  goal_ms: Milliseconds,
-  jobs: SeveralJobs,
+  load_ms: ShortMs,
+  goal_ms: ShortMs,
+  jobs: Team,
   weight: Weight,
 ) {
   set_time_limit(120s)
-  var workload = Workload { load_ms, goal_ms }
-  workload.add_layers(layers)
+  var workload = Workload {}
+  workload.add_layers(layers, Pace { load_ms, goal_ms })
   run = workload.run(jobs, weight)
 
   // A start and a retraction each take 1 ms. A trip is the farthest that a checker can have to go.
@@ -97,42 +46,41 @@ test "neither idle time nor reloading is out of proportion to the weight" (
 
   // Nothing is reloaded if one load outweighs all the work that's expected.
   prohibitive = (all_work + workload.goals * max(guessed_goal_ms - goal_ms, 0)).ceil_div(load_ms)
-  expect workload.reloading_ms(workload.run(jobs, prohibitive)) == 0
+  expect workload.reloads(workload.run(jobs, prohibitive)) == 0
 }
 
 type LeafCount = Int where 1 <= it <= 60
 
 test "a shared beginning is reloaded only as often as the work beneath it is worth" (
-  length: Length,
+  length: ChainLength,
   leaves: LeafCount,
   has_own_assumptions: Bool,
-  load_ms: Milliseconds,
-  goal_ms: Milliseconds,
-  jobs: SeveralJobs,
+  load_ms: ShortMs,
+  goal_ms: ShortMs,
+  jobs: Team,
   weight: Weight,
 ) {
-  var workload = Workload { load_ms, goal_ms }
-  for depth in 0..length { workload.assume(depth) }
-  for _ in 0..leaves { workload.add_leaf(length, has_own_assumptions) }
+  var workload = Workload {}
+  for depth in 0..length { workload.assume(depth, load_ms) }
+  for _ in 0..leaves {
+    workload.add_leaf(length, one_goal(has_own_assumptions), Pace { load_ms, goal_ms })
+  }
 
   // Before the last helper came, a goal could wait for one leaf and then a share of the rest.
   run = workload.run(jobs, weight)
-  helpers = workload.reloading_ms(run) / (length * load_ms)
+  helpers = workload.reloads(run) / length
   leaf_ms = max(goal_ms, guessed_goal_ms) + if has_own_assumptions { load_ms + 1 } else { 0 }
   expect helpers == 0 or weight * length * load_ms <= leaf_ms + leaves * leaf_ms / helpers
 }
 
 type Trouble = hang | crash | babble
-type SlowMilliseconds = Int where 1 <= it <= 9000
-type FewJobs = Int where 2 <= it <= 4
-type LowWeight = Int where 0 <= it <= 2
 
 test "work is shared even if each piece of it costs a checker" (
   trouble: Trouble,
   is_in_assumption: Bool,
-  load_ms: SlowMilliseconds,
-  trouble_ms: Milliseconds,
-  jobs: FewJobs,
+  load_ms: LongMs,
+  trouble_ms: ShortMs,
+  jobs: SmallTeam,
   weight: LowWeight,
 ) {
   set_time_limit(120s)
@@ -160,12 +108,12 @@ test "work is shared even if each piece of it costs a checker" (
 }
 
 test "with weight 0, every checker takes its share of a chain's goals" (
-  load_ms: Milliseconds,
-  goal_ms: Milliseconds,
-  jobs: SeveralJobs,
+  load_ms: ShortMs,
+  goal_ms: ShortMs,
+  jobs: Team,
 ) {
   set_time_limit(120s)
-  took = chain(32, load_ms, goal_ms).run(jobs, 0).took
+  took = chain(32, Pace { load_ms, goal_ms }).run(jobs, 0).took
   expect took.ms() <= 1 + 32 * load_ms + 32.ceil_div(jobs) * goal_ms
 }
 
@@ -175,7 +123,7 @@ test "a long chain gets about as many checkers as its goals are worth" {
   jobs = each(2, 4, 16)
   weight = each(0, 1, 4)
   length = 150
-  workload = chain(length, load_ms, goal_ms)
+  workload = chain(length, Pace { load_ms, goal_ms })
   run = workload.run(jobs, weight)
 
   // If the first guess is too high, each helper may be sent for one goal before any has been timed,
@@ -190,58 +138,45 @@ test "a long chain gets about as many checkers as its goals are worth" {
 
   // With n checkers the last goal waits for 1/n of the goals, which is the most that another can
   // save it. So all the helpers together may reload for as long as the goals take, by weight.
-  expect weight * (workload.reloading_ms(run) - misled_ms) <= length * goal_ms
+  expect weight * (workload.reloads(run) * load_ms - misled_ms) <= length * goal_ms
 }
 
 test "a slow chain isn't replayed on a guess about its goals" {
-  var workload = Workload { load_ms: 30, goal_ms: 5 }
+  var workload = Workload {}
   for depth in 0..60 {
-    workload.assume(depth)
+    workload.assume(depth, load_ms: 30)
     if depth < 30 { continue }
-    for _ in 0..3 { workload.add_goal(depth + 1) }
+    for _ in 0..3 { workload.add_goal(depth + 1, goal_ms: 5) }
   }
 
-  expect workload.reloading_ms(workload.run(4, 1)) == 0
-}
-
-// Has 20 instant goals with no assumptions, and then goals with these times under one assumption.
-fn run_uneven(load_ms: Int, goal_times: [Int], jobs: Int) -> Record {
-  var workload = Workload { load_ms, goal_ms: 0 }
-  for _ in 0..20 { workload.add_goal(0) }
-  workload.assume(0)
-  for goal_ms in goal_times {
-    workload.goal_ms = goal_ms
-    workload.add_goal(1)
-  }
-
-  workload.run(jobs, 1)
+  expect workload.reloads(workload.run(4, 1)) == 0
 }
 
 test "slow goals get help, whether they come before or after many quick ones" {
   quick = List.filled(3000, 0)
   slow = List.filled(24, 1500)
-  expect run_uneven(1000, if each(true, false) { slow + quick } else { quick + slow }, 8).took < 15s
+  expect uneven_goals(1000, each(slow + quick, quick + slow)).run(8, 1).took < 15s
 }
 
 test "one slow goal among many quick ones gets at most one helper" {
   quick = List.filled(1500, 0)
-  expect run_uneven(1000, quick + [1500] + quick, 8).effort.loads <= 2
+  expect uneven_goals(1000, quick + [1500] + quick).run(8, 1).effort.loads <= 2
 }
 
 type QuickCount = Int where 0 <= it <= 600
-type GoalMilliseconds = Int where 1 <= it <= 2000
+type SlowCount = Int where 1 <= it <= 60
 
 test "quick goals hold up help for later slow ones by little, however many there were" (
   quick_count: QuickCount,
-  slow_count: LeafCount,
-  slow_ms: GoalMilliseconds,
-  load_ms: Milliseconds,
-  jobs: SeveralJobs,
+  slow_count: SlowCount,
+  slow_ms: MediumMs,
+  load_ms: ShortMs,
+  jobs: Team,
 ) {
   set_time_limit(120s)
   quick = List.filled(quick_count, 0)
   slow = List.filled(slow_count, Int(slow_ms))
-  run = run_uneven(load_ms, quick + slow + quick[..each(0, quick_count)], jobs)
+  run = uneven_goals(load_ms, quick + slow + quick[..each(0, quick_count)]).run(jobs, 1)
 
   // Beyond an even share, it takes a goal to learn what they cost and one to even out at the end.
   // And each checker may stay idle until the wait is twice its trip, and take 20 ms to notice.
@@ -250,27 +185,18 @@ test "quick goals hold up help for later slow ones by little, however many there
 }
 
 test "a few slow goals among quick ones cause no more reloading than their own time" (
-  slow_times: [GoalMilliseconds; 3],
+  slow_times: [MediumMs; 3],
   later_count: QuickCount,
-  load_ms: SlowMilliseconds,
-  jobs: SeveralJobs,
+  load_ms: LongMs,
+  jobs: Team,
 ) {
   set_time_limit(120s)
   slow = slow_times.map(time => Int(time))
-  run = run_uneven(load_ms, List.filled(600, 0) + slow + List.filled(later_count, 0), jobs)
+  run = uneven_goals(load_ms, List.filled(600, 0) + slow + List.filled(later_count, 0)).run(jobs, 1)
 
   // Some helpers may set out on the first guess, with or without the slow goals.
-  all_quick = run_uneven(load_ms, List.filled(603 + later_count, 0), jobs)
+  all_quick = uneven_goals(load_ms, List.filled(603 + later_count, 0)).run(jobs, 1)
   expect (run.effort.loads - all_quick.effort.loads) * load_ms <= slow.sum()
-}
-
-// Instant goals, beneath a library if that takes any time to load.
-fn instant_goals(count: Size, library_ms: Int, has_own_assumptions: Bool) -> Workload {
-  var workload = Workload { load_ms: library_ms, goal_ms: 0 }
-  if library_ms > 0 { workload.assume(0) }
-  workload.load_ms = 0
-  for _ in 0..count { workload.add_leaf(min(library_ms, 1), has_own_assumptions) }
-  workload
 }
 
 test "checkers that exit after a verdict use all the jobs" {
@@ -295,29 +221,28 @@ test "checkers that exit after a verdict use all the jobs" {
   expect run.effort.starts <= workload.goals / lifespan + 8
 }
 
+type LeafDepth = Int where 0 <= it <= 2
 type LeafSize = Int where 1 <= it <= 3
 
 test "work is shared wherever a checker's last verdict leaves it" (
   parting: Parting,
   lifespan: Lifespan,
-  leaf_depth: GoalCount,
+  leaf_depth: LeafDepth,
   leaf_size: LeafSize,
   is_along_chain: Bool,
   is_start_slow: Bool,
-  slow_ms: SlowMilliseconds,
-  jobs: FewJobs,
+  slow_ms: LongMs,
+  jobs: SmallTeam,
   weight: LowWeight,
 ) {
   set_time_limit(120s)
-  var workload = Workload { load_ms: if is_start_slow { 0 } else { slow_ms }, goal_ms: 0 }
-  workload.assume(0)
-  workload.load_ms = 0
+  var workload = Workload {}
+  workload.assume(0, load_ms: if is_start_slow { 0 } else { slow_ms })
   var top = 1
   while workload.goals < 40 * lifespan {
-    for depth in top..top + leaf_depth { workload.assume(depth) }
-    for _ in 0..leaf_size { workload.add_goal(top + leaf_depth) }
+    workload.add_leaf(top, Leaf { depth: leaf_depth, size: leaf_size }, instant)
     if is_along_chain {
-      workload.assume(top)
+      workload.assume(top, load_ms: 0)
       top += 1
     }
   }
@@ -354,75 +279,65 @@ test "work is shared wherever a checker's last verdict leaves it" (
   expect took[1] <= took[0] / jobs + life * extra_lives
 }
 
-// A chain with `width` cases beside each step. Each is `depth` assumptions over `size` goals.
-data Cases { width: Size = 1, depth: Size = 1, size: Size = 1, load_ms: Int }
-
-fn Workload.add_cases(edit self, length: Size, step_ms: Int, cases: Cases) {
-  first = @depth
-  for top in first..first + length {
-    @load_ms = cases.load_ms
-    for _ in 0..cases.width {
-      for depth in top..top + cases.depth { @assume(depth) }
-      for _ in 0..cases.size { @add_goal(top + cases.depth) }
-    }
-
-    @load_ms = step_ms
-    @assume(top)
-  }
-}
-
-fn Record.library_loads(self) -> Size { @loads.count(load => load.stack == ["a1"]) }
-
 test "slow cases along a chain use all the jobs, unless the weight is high" {
   set_time_limit(120s)
   (weight, limit, most_libraries) = each((0, 58s, 8), (1, 65s, 8), (10, 150s, 3), (100, 410s, 1))
-  var workload = Workload { load_ms: 5000, goal_ms: 0 }
-  workload.assume(0)
-  workload.add_cases(200, 0, Cases { load_ms: 2000 })
+  var workload = Workload {}
+  workload.assume(0, load_ms: 5000)
+  cases = Cases { leaf: Leaf { depth: 1 }, pace: Pace { load_ms: 2000, goal_ms: 0 } }
+  workload.add_cases(200, step_ms: 0, cases: cases)
   run = workload.run(8, weight)
-  expect run.took < limit and run.library_loads() <= most_libraries
+  expect run.took < limit and library_loads(run) <= most_libraries
 }
 
-type OneOrTwo = Int where 1 <= it <= 2
-type StepMilliseconds = Int where 0 <= it <= 50
+type LibraryCount = Int where 1 <= it <= 3
+type CasesPerStep = Int where 1 <= it <= 2
+type CaseDepth = Int where 1 <= it <= 2
+type CaseSize = Int where 1 <= it <= 2
 
 test "a chain gets about as many checkers as the cases beside it are worth" (
-  libraries: Branches,
-  library_ms: SlowMilliseconds,
-  step_ms: StepMilliseconds,
-  width: OneOrTwo,
-  depth: OneOrTwo,
-  size: OneOrTwo,
-  case_ms: GoalMilliseconds,
-  goal_ms: StepMilliseconds,
-  jobs: SeveralJobs,
+  libraries: LibraryCount,
+  library_ms: LongMs,
+  step_ms: TinyMs,
+  cases_per_step: CasesPerStep,
+  depth: CaseDepth,
+  size: CaseSize,
+  case_ms: MediumMs,
+  goal_ms: TinyMs,
+  jobs: Team,
   weight: Weight,
 ) {
   set_time_limit(120s)
   length = 40
-  var workload = Workload { load_ms: library_ms, goal_ms }
-  for level in 0..libraries { workload.assume(level) }
-  workload.add_cases(length, step_ms, Cases { width, depth, size, load_ms: case_ms })
+  var workload = Workload {}
+  for level in 0..libraries { workload.assume(level, library_ms) }
+  pace = Pace { load_ms: case_ms, goal_ms }
+  workload.add_cases(length, step_ms, Cases {
+    count: cases_per_step,
+    leaf: Leaf { depth, size },
+    pace,
+  })
+
   run = workload.run(jobs, weight)
 
   // Every checker has to start, go down the chain and back out of a case, but only one does each
   // case.
   trip = 1 + libraries * library_ms + length * step_ms + depth
   one_case = depth * (case_ms + 1) + size * goal_ms
-  all_cases = length * width * one_case
+  all_cases = length * cases_per_step * one_case
 
   // Waiting costs no more than any fixed team would. Its helpers may set out a trip late, since it
   // takes a few cases to learn the pace, and one more evens out the end.
   for helpers in 0..jobs {
     team_cost = trip * (2 + weight * helpers) + all_cases / (helpers + 1)
-    expect run.took.ms() <= team_cost + (libraries + 2) * width * one_case
+    expect run.took.ms() <= team_cost + (libraries + 2) * cases_per_step * one_case
   }
 
   // The helpers together may reload for as long as the cases take, by weight. But until a case has
   // been timed, each of its loads is taken to be like the library's, and may draw a helper. With
   // several cases to a step, that goes for the whole chain.
-  if width == 1 {
-    helpers = run.library_loads() - 1 - depth
+  if cases_per_step == 1 {
+    helpers = library_loads(run) - 1 - depth
     expect weight * helpers * libraries * library_ms <= all_cases + workload.goals * guessed_goal_ms
   }
 }
