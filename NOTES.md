@@ -13,7 +13,7 @@ None.
 7. The checker is asked exactly the statement that was written, and the verdict carries the goal's whole name.
 8. With retries allowed, a checker that exits only after it has given a verdict costs no goal, whatever the number of jobs. Its replies have to arrive in time, and within a second of its exit. If it's still running when a time limit ends, it has to have closed both its input and its output.
 9. With a checker that always answers a request the same way under the same assumptions, every goal's line is the same with `--keep` as without, however the goals were edited between runs. But a quoted stray reply or a cut note may depend on its request's number.
-10. A goal is proved by assumption only with `--by-assumption`, and only by one of its own assumptions that has exactly its text.
+10. A goal is proved by assumption only with `--by-assumption`, and only by one of its own assumptions that has exactly its text. Without the option, such a goal is treated like any other.
 
 ## Other rules
 These are the rules that neither SPEC.md nor README.md gives.
